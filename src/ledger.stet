@@ -1,0 +1,105 @@
+// The transaction numbers that are in use, and what became of each.
+//
+// They form one unbroken stretch of the ring. `assign` adds to its front, `trim` takes from its
+// back, and it never grows so long that two of its numbers would compare the wrong way round.
+import ./ring { Ring, Stamp }
+
+pub type Ledger {
+  pub readonly ring: Ring,
+  pub readonly oldest: Stamp = 0,
+  // An entry for each number in use, from `oldest` on. One that's false and isn't running has been
+  // rolled back, so a restart rolls back whatever was running without having to write anything.
+  pub readonly committed: List<Bool> = [],
+  pub readonly running: List<Stamp> = [],
+  // How many times `oldest` has passed zero. Only reports use it.
+  pub readonly laps: Int = 0,
+} where ring.has(oldest) and committed.size <= ring.capacity()
+  claim every stamp in @running { @holds(stamp) }
+
+pub fn Ledger.new(ring: Ring) -> Ledger { Ledger { ring } }
+
+// The number that the next writer gets.
+pub fn Ledger.next(self) -> Stamp { @ring.advance(@oldest, @committed.size) }
+
+// How many more writers can be given a number before some have to be trimmed.
+pub fn Ledger.headroom(self) -> Int { @ring.capacity() - @committed.size }
+
+// How many times the counter has gone back to zero.
+pub fn Ledger.wraps(self) -> Int { @laps + Int(@next() < @oldest) }
+
+pub fn Ledger.position(self, stamp: Stamp) -> Int { @ring.distance(@oldest, stamp) }
+
+// Whether this number is in use.
+pub fn Ledger.holds(self, stamp: Stamp) -> Bool {
+  @ring.has(stamp) and @position(stamp) < @committed.size
+}
+
+// Whether this number is in use, or is the next one. Those are the ones that can be compared.
+pub fn Ledger.spans(self, stamp: Stamp) -> Bool {
+  @ring.has(stamp) and @position(stamp) <= @committed.size
+}
+
+// How many numbers have been given out since this one, counting itself.
+pub fn Ledger.age(self, stamp: Stamp) -> Int { @ring.distance(stamp, @next()) }
+
+pub fn Ledger.is_committed(self, stamp: Stamp) -> Bool {
+  require @holds(stamp)
+
+  @committed[@position(stamp)]
+}
+
+pub fn Ledger.is_rolled_back(self, stamp: Stamp) -> Bool {
+  require @holds(stamp)
+
+  not @is_committed(stamp) and not @running.has(stamp)
+}
+
+// Gives a new writer its number, or returns none if there's no headroom.
+pub fn Ledger.assign(edit self) -> Stamp? {
+  claim (result is none) == (old @committed.size == @ring.half - 1)
+  claim if result is none { identical(self, old self) }
+  claim @ring == old @ring and @oldest == old @oldest
+  claim if result is some(stamp) {
+    stamp == (old self).next()
+      and @committed == old @committed + [false]
+      and @running == old @running + [stamp]
+  }
+
+  // The new number isn't in use, and no number that is in use seems to come from its future.
+  claim if result is some(stamp) {
+    every other: Stamp {
+      if (old self).holds(other) {
+        @ring.precedes(other, stamp) and @ring.precedes(other, @next())
+      }
+    }
+  }
+
+  if @headroom() == 0 { return none }
+  stamp = @next()
+  @committed.push(false)
+  @running.push(stamp)
+  stamp
+}
+
+// Records that a running transaction has committed, or has been rolled back.
+pub fn Ledger.finish(edit self, stamp: Stamp, commits: Bool) {
+  require @holds(stamp), @running.has(stamp)
+  claim @ring == old @ring and @oldest == old @oldest and @committed.size == old @committed.size
+  claim @is_committed(stamp) == commits and not @running.has(stamp)
+
+  @committed[@position(stamp)] = commits
+  @running.retain(other => other != stamp)
+}
+
+// Forgets the outcomes of the numbers before `first_kept`, so that they can be used again.
+pub fn Ledger.trim(edit self, first_kept: Stamp) {
+  require @spans(first_kept)
+  require every stamp in @running { @position(first_kept) <= @position(stamp) }
+  claim @ring == old @ring and @oldest == first_kept and @running == old @running
+  claim @next() == (old self).next()
+  claim @committed == (old @committed)[(old self).position(first_kept)..]
+
+  kept = copy @committed[@position(first_kept)..]
+  laps = @laps + Int(first_kept < @oldest)
+  self = Ledger { ring: @ring, oldest: first_kept, committed: kept, running: @running, laps }
+}
