@@ -14,7 +14,7 @@ pub type Ledger {
   // How many times `oldest` has passed zero. Only reports use it.
   pub readonly laps: Int = 0,
 } where ring.has(oldest) and committed.size <= ring.capacity()
-  claim every stamp in @running { @holds(stamp) }
+  claim every stamp in @running { @holds(stamp) and not @committed[@position(stamp)] }
 
 pub fn Ledger.new(ring: Ring) -> Ledger { Ledger { ring } }
 
@@ -52,6 +52,14 @@ pub fn Ledger.is_rolled_back(self, stamp: Stamp) -> Bool {
   require @holds(stamp)
 
   not @is_committed(stamp) and not @running.has(stamp)
+}
+
+// The oldest number whose outcome may still change.
+pub fn Ledger.first_unfinished(self) -> Stamp {
+  claim @spans(result)
+  claim every stamp in @running { @position(result) <= @position(stamp) }
+
+  @running.min_by(stamp => @position(stamp)) else @next()
 }
 
 // Gives a new writer its number, or returns none if there's no headroom.
