@@ -1,0 +1,86 @@
+// The database in memory: its tables, its ledger and its open sessions. It uses no files.
+//
+// A call that's refused changes nothing.
+import ./ledger { Ledger }
+import ./ring { Ring, Stamp }
+import ./tables { PageRows, Table }
+import ./transaction { Transaction }
+
+pub type Refusal =
+  | no_such_table
+  | table_exists
+  | not_open
+  | already_open
+  | conflict
+  | out_of_numbers
+
+pub type Engine {
+  pub readonly ledger: Ledger,
+  pub readonly page_rows: PageRows,
+  pub readonly tables: List<Table> = [],
+  pub readonly sessions: Map<Text, Transaction> = Map(),
+}
+
+pub fn Engine.new(ring: Ring, page_rows: PageRows) -> Engine {
+  Engine { ledger: Ledger(ring), page_rows }
+}
+
+pub fn Engine.create_table(edit self, name: Str) {
+  if @tables.any(table => table.name == name) { fail Refusal.table_exists }
+  @tables.push(Table(name, @page_rows))
+}
+
+pub fn Engine.table_number(self, name: Str) -> Int {
+  @tables.find_where(table => table.name == name) else fail Refusal.no_such_table
+}
+
+fn Engine.transaction(self, session: Str) -> read Transaction {
+  @sessions.get(session) else fail Refusal.not_open
+}
+
+pub fn Engine.begin(edit self, session: Str) {
+  if @sessions.has(session) { fail Refusal.already_open }
+  @sessions[session] = Transaction.begin(@ledger)
+}
+
+// Commits or rolls back the session's transaction, and returns its number if it wrote anything.
+pub fn Engine.finish(edit self, session: Str, commits: Bool) -> Stamp? {
+  transaction = @sessions.swap_remove(session) else fail Refusal.not_open
+  if transaction.number is some(stamp) { @ledger.finish(stamp, commits) }
+  transaction.number
+}
+
+pub fn Engine.get(self, session: Str, table_name: Str, key: Str) -> Text? {
+  reader = @transaction(session)
+  table = @tables[@table_number(table_name)]
+  table.version_at(try table.find(key, reader, @ledger)).value
+}
+
+pub fn Engine.scan(self, session: Str, table_name: Str) -> List<(Text, Text)> {
+  reader = @transaction(session)
+  @tables[@table_number(table_name)].scan(reader, @ledger)
+}
+
+// Sets the key's value, or deletes its row if `value` is none. Returns whether it had a row.
+pub fn Engine.write(edit self, session: Str, table_name: Str, key: Str, value: Str?) -> Bool {
+  writer = @transaction(session)
+  number = @table_number(table_name)
+  current = @tables[number].find(key, writer, @ledger)
+  if current is none and value is none { return false }
+  if @tables[number].has_conflict(key, writer, @ledger) { fail Refusal.conflict }
+
+  stamp = @writer_number(session)
+  edit table = @tables[number]
+  if current is some(place) { table.mark_deleted(place, stamp, @ledger.ring) }
+  if value is some(text) { table.insert(key, text, stamp, @ledger.ring) }
+  current is not none
+}
+
+// The session's transaction number, which it's given now if it has none yet.
+pub fn Engine.writer_number(edit self, session: Str) -> Stamp {
+  edit transaction = @sessions.get(session) else fail Refusal.not_open
+  if transaction.number is some(stamp) { return stamp }
+  stamp = @ledger.assign() else fail Refusal.out_of_numbers
+  transaction.number = stamp
+  stamp
+}

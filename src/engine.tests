@@ -1,0 +1,89 @@
+// An engine with a 4-bit counter, two rows to a page and one table, t.
+fn small_engine() -> Engine {
+  var engine = Engine(Ring(4), 2)
+  engine.create_table("t") catch _ { panic("it has no tables yet") }
+  engine
+}
+
+fn Engine.commit_write(edit self, key: Str, value: Str?) {
+  @begin("writer")
+  _ = @write("writer", "t", key, value)
+  _ = @finish("writer", true)
+}
+
+// What a session sees in t, as in "a=1 b=2".
+fn Engine.seen_by(self, session: Str) -> Text {
+  @scan(session, "t").map(((key, value)) => "{key}={value}").join(" ")
+}
+
+fn Engine.latest(edit self) -> Text {
+  @begin("reader")
+  rows = @seen_by("reader")
+  _ = @finish("reader", true)
+  rows
+}
+
+test "a session keeps its snapshot, and sees its own writes" {
+  var engine = small_engine()
+  engine.commit_write("b", "1")
+  engine.commit_write("a", "1")
+  engine.begin("ann")
+  engine.commit_write("a", "2")
+  engine.commit_write("b", none)
+  _ = engine.write("ann", "t", "c", "3")
+
+  expect engine.seen_by("ann") == "a=1 b=1 c=3" and engine.get("ann", "t", "b") == "1"
+  expect engine.latest() == "a=2"
+  expect engine.finish("ann", true) == 4
+  expect engine.latest() == "a=2 c=3"
+  expect engine.tables[0].pages.size == 2
+}
+
+test "the second writer of a key is refused, unless the first rolled back" {
+  var engine = small_engine()
+  if each(true, false) { engine.commit_write("a", "0") }
+  engine.begin("ann")
+  engine.begin("bob")
+  _ = engine.write("ann", "t", "a", "1")
+  expect engine.write("bob", "t", "a", "2") fails :conflict
+
+  commits = each(true, false)
+  _ = engine.finish("ann", commits)
+  if commits {
+    expect engine.write("bob", "t", "a", "2") fails :conflict
+  } else {
+    _ = engine.write("bob", "t", "a", "2")
+    expect engine.seen_by("bob") == "a=2"
+  }
+}
+
+test "with no headroom, new writers are refused, while readers and earlier writers go on" {
+  var engine = small_engine()
+  engine.begin("early")
+  _ = engine.write("early", "t", "a", "1")
+  for count in 0..6 { engine.commit_write("b", "{count}") }
+
+  engine.begin("late")
+  expect engine.write("late", "t", "c", "1") fails :out_of_numbers
+  expect engine.seen_by("late") == "b=5"
+
+  _ = engine.write("early", "t", "a", "2")
+  expect engine.finish("early", true) == 0
+  expect engine.latest() == "a=2 b=5"
+}
+
+test "deleting a row that isn't there takes no number" {
+  var engine = small_engine()
+  engine.begin("ann")
+  expect not engine.write("ann", "t", "a", none)
+  expect engine.finish("ann", true) is none
+}
+
+test "names are checked" {
+  var engine = small_engine()
+  engine.begin("ann")
+  expect engine.create_table("t") fails :table_exists
+  expect engine.begin("ann") fails :already_open
+  expect engine.get("ann", "u", "a") fails :no_such_table
+  expect engine.finish("bob", true) fails :not_open
+}

@@ -1,0 +1,76 @@
+// A table: its pages, and an index that finds a key's versions on them.
+import sorted { SortedSet }
+import ./ledger { Ledger }
+import ./page { Page }
+import ./ring { Ring, Stamp }
+import ./transaction { Transaction }
+import ./version { Version }
+
+pub type PageRows = Int where it >= 1
+
+pub data Place { page: Int, slot: Int }
+
+pub type Table {
+  pub readonly name: Text,
+  page_rows: PageRows,
+  pub readonly pages: List<Page> = [],
+  index: Map<Text, List<Place>> = Map(),  // Each key's versions, the oldest first.
+  pages_with_room: SortedSet<Int> = SortedSet.new(),
+}
+
+pub fn Table.new(name: Str, page_rows: PageRows) -> Table { Table { name, page_rows } }
+
+pub fn Table.version_at(self, place: Place) -> read Version {
+  @pages[place.page].slots[place.slot] else panic("the index lists only versions that exist")
+}
+
+// The version of this key that `reader` sees.
+pub fn Table.find(self, key: Str, reader: Transaction, ledger: Ledger) -> Place? {
+  place = try @newest_where(key, version => version.is_creation_seen(reader, ledger))
+  if @version_at(place).is_deletion_seen(reader, ledger) { none } else { place }
+}
+
+// Whether a transaction that `writer` can't see has written this key.
+pub fn Table.has_conflict(self, key: Str, writer: Transaction, ledger: Ledger) -> Bool {
+  @newest_where(key, version => not version.is_rolled_back(ledger)) is some(place)
+    and @version_at(place).conflicts_with(writer, ledger)
+}
+
+fn Table.newest_where(self, key: Str, is_wanted: fn(Version) -> Bool) -> Place? {
+  places = try @index.get(key)
+  places.last_where(place => is_wanted(@version_at(place)))
+}
+
+// The keys and values that `reader` sees, in the order of the keys.
+pub fn Table.scan(self, reader: Transaction, ledger: Ledger) -> List<(Text, Text)> {
+  var rows = List<(Text, Text)>()
+  for page in @pages {
+    for slot in page.slots {
+      if slot is some(version) and version.is_visible(reader, ledger) {
+        rows.push((version.key, version.value))
+      }
+    }
+  }
+
+  rows.sort()
+  rows
+}
+
+// Adds a version on the first page that has room.
+pub fn Table.insert(edit self, key: Str, value: Str, creator: Stamp, ring: Ring) {
+  if @pages_with_room.is_empty() {
+    _ = @pages_with_room.add(@pages.size)
+    @pages.push(Page())
+  }
+
+  number: Int = @pages_with_room.first() else panic("a page was just added")
+  edit page = @pages[number]
+  slot = page.free_slot(@page_rows) else panic("the page is listed as having room")
+  page.insert(slot, key, value, creator, ring)
+  if page.free_slot(@page_rows) is none { _ = @pages_with_room.remove(number) }
+  @index.get_or_insert(key, []).push(Place { page: number, slot })
+}
+
+pub fn Table.mark_deleted(edit self, place: Place, deleter: Stamp, ring: Ring) {
+  @pages[place.page].mark_deleted(place.slot, deleter, ring)
+}
