@@ -14,6 +14,11 @@ pub type Refusal =
   | conflict
   | out_of_numbers
 
+pub data PageId { table: Int, page: Int }
+
+// What a freeze did, as counts of pages, of row versions and of outcomes.
+pub data Freeze { pages: Int = 0, frozen: Int = 0, removed: Int = 0, trimmed: Int = 0 }
+
 pub type Engine {
   pub readonly ledger: Ledger,
   pub readonly page_rows: PageRows,
@@ -83,4 +88,42 @@ pub fn Engine.writer_number(edit self, session: Str) -> Stamp {
   stamp = @ledger.assign() else fail Refusal.out_of_numbers
   transaction.number = stamp
   stamp
+}
+
+// How far freezing may go: every transaction before this one has finished, and looks the same to
+// all open snapshots.
+pub fn Engine.horizon(self) -> Stamp {
+  var horizon = @ledger.first_unfinished()
+  for _, transaction in @sessions { horizon = @ledger.ring.older(horizon, transaction.floor) }
+  horizon
+}
+
+// The oldest number that a page or an open session still needs.
+fn Engine.oldest_needed(self) -> Stamp {
+  var oldest = @horizon()
+  for table in @tables {
+    for page in table.pages {
+      if page.oldest is some(stamp) { oldest = @ledger.ring.older(oldest, stamp) }
+    }
+  }
+
+  oldest
+}
+
+// Freezes these pages up to the horizon, and then trims the outcomes that nothing needs any more.
+// Any choice of pages is safe. A poor one just frees fewer numbers.
+pub fn Engine.freeze(edit self, pages: [PageId]) -> Freeze {
+  horizon = @horizon()
+  var done = Freeze { pages: pages.size }
+  for number, edit table in @tables {
+    sweep =
+      table.freeze(pages.filter(id => id.table == number).map(id => id.page), horizon, @ledger)
+    done.frozen += sweep.frozen
+    done.removed += sweep.removed.size
+  }
+
+  first_kept = @oldest_needed()
+  done.trimmed = @ledger.position(first_kept)
+  @ledger.trim(first_kept)
+  done
 }

@@ -87,3 +87,58 @@ test "names are checked" {
   expect engine.get("ann", "u", "a") fails :no_such_table
   expect engine.finish("bob", true) fails :not_open
 }
+
+fn Engine.freeze_pages(edit self, numbers: [Int]) -> Freeze {
+  @freeze(numbers.map(page => PageId { table: 0, page }))
+}
+
+test "a frozen row outlives many turns of the counter, and dead ones give up their slots" {
+  var engine = small_engine()
+  engine.commit_write("old", "1")
+  for count in 0..100 {
+    engine.commit_write("busy", "{count}")
+    _ = engine.freeze_pages(List.filled_by(engine.tables[0].pages.size, page => page))
+    expect engine.latest() == "busy={count} old=1"
+  }
+
+  expect engine.ledger.wraps() == 6 and engine.tables[0].pages.size == 2
+}
+
+test "a row isn't frozen or removed while an open snapshot could tell" {
+  var engine = small_engine()
+  engine.commit_write("a", "1")
+  engine.begin("ann")
+  engine.commit_write("a", "2")
+
+  expect engine.freeze_pages([0]) == Freeze { pages: 1, frozen: 1, trimmed: 1 }
+  expect engine.seen_by("ann") == "a=1" and engine.latest() == "a=2"
+
+  _ = engine.finish("ann", true)
+  expect engine.freeze_pages([0]) == Freeze { pages: 1, frozen: 1, removed: 1, trimmed: 1 }
+  expect engine.latest() == "a=2"
+}
+
+test "a page that wasn't frozen keeps its outcomes" {
+  var engine = small_engine()
+  for key in ["a", "b", "c"] { engine.commit_write(key, "1") }
+  expect engine.freeze_pages([1]).trimmed == 0
+  expect engine.freeze_pages([0]).trimmed == 3
+}
+
+test "work that was rolled back stays undone when its number commits on a later turn" {
+  var engine = small_engine()
+  engine.commit_write("kept", "1")
+  engine.begin("ann")
+  _ = engine.write("ann", "t", "kept", none)
+  _ = engine.write("ann", "t", "undone", "1")
+  _ = engine.finish("ann", false)
+  expect engine.freeze_pages([0]) == Freeze { pages: 1, frozen: 1, removed: 1, trimmed: 2 }
+
+  for _ in 0..20 {
+    engine.begin("idle")
+    _ = engine.writer_number("idle")
+    _ = engine.finish("idle", true)
+    expect engine.latest() == "kept=1"
+    _ = engine.freeze([])
+  }
+}

@@ -2,6 +2,7 @@
 //
 // Pages are the unit of freezing and of saving. A version never moves, so each page can be saved
 // without the others.
+import ./ledger { Ledger }
 import ./ring { Ring, Stamp }
 import ./version { Version }
 
@@ -32,6 +33,35 @@ pub fn Page.mark_deleted(edit self, slot: Int, deleter: Stamp, ring: Ring) {
   edit version = @slots[slot] else panic("only a version that exists is deleted")
   version.deleter = deleter
   @oldest = oldest_with(@oldest, deleter, ring)
+}
+
+// What freezing did: how many versions it froze, and the key of each dead one that it removed.
+pub data Sweep { frozen: Int = 0, removed: List<Text> = [] }
+
+// Rids the page of every stamp from before the horizon.
+pub fn Page.freeze(edit self, horizon: Stamp, ledger: Ledger, edit sweep: Sweep) {
+  for edit slot in @slots {
+    edit version = slot else continue
+    if version.is_dead(horizon, ledger) {
+      sweep.removed.push(version.key)
+      slot = none
+    } else if version.freeze(horizon, ledger.ring) {
+      sweep.frozen += 1
+    }
+  }
+
+  @oldest = oldest_stamp(@slots, ledger.ring)
+}
+
+fn oldest_stamp(slots: [Version?], ring: Ring) -> Stamp? {
+  var oldest: Stamp? = none
+  for slot in slots {
+    version = slot else continue
+    if version.creator is :stamped(creator) { oldest = oldest_with(oldest, creator, ring) }
+    if version.deleter is some(deleter) { oldest = oldest_with(oldest, deleter, ring) }
+  }
+
+  oldest
 }
 
 fn oldest_with(oldest: Stamp?, stamp: Stamp, ring: Ring) -> Stamp {

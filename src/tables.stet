@@ -1,7 +1,7 @@
 // A table: its pages, and an index that finds a key's versions on them.
 import sorted { SortedSet }
 import ./ledger { Ledger }
-import ./page { Page }
+import ./page { Page, Sweep }
 import ./ring { Ring, Stamp }
 import ./transaction { Transaction }
 import ./version { Version }
@@ -73,4 +73,22 @@ pub fn Table.insert(edit self, key: Str, value: Str, creator: Stamp, ring: Ring)
 
 pub fn Table.mark_deleted(edit self, place: Place, deleter: Stamp, ring: Ring) {
   @pages[place.page].mark_deleted(place.slot, deleter, ring)
+}
+
+// Freezes the pages with these numbers.
+pub fn Table.freeze(edit self, numbers: [Int], horizon: Stamp, ledger: Ledger) -> Sweep {
+  var sweep = Sweep {}
+  for number in numbers {
+    @pages[number].freeze(horizon, ledger, edit sweep)
+    if @pages[number].free_slot(@page_rows) is not none { _ = @pages_with_room.add(number) }
+  }
+
+  // Once for each key, since a busy key may have lost thousands of versions.
+  for key in Set.of(sweep.removed) {
+    edit places = @index.get(key) else continue
+    places.retain(place => @pages[place.page].slots[place.slot] is not none)
+    if places.is_empty() { _ = @index.swap_remove(key) }
+  }
+
+  sweep
 }

@@ -1,16 +1,12 @@
 // One version of a row, with the stamps of the transactions that created and deleted it.
 import ./ledger { Ledger }
-import ./ring { Stamp }
+import ./ring { Ring, Stamp }
 import ./transaction { Transaction }
 
 // A frozen version is visible to everyone, and no longer depends on any transaction number.
 pub type Creator = frozen | stamped(Stamp)
 
 pub data Version { key: Text, value: Text, creator: Creator, deleter: Stamp? = none }
-
-pub fn Version.has_stamp(self, stamp: Stamp) -> Bool {
-  @creator == :stamped(stamp) or @deleter == stamp
-}
 
 pub fn Version.is_creation_seen(self, reader: Transaction, ledger: Ledger) -> Bool {
   match @creator {
@@ -35,4 +31,27 @@ pub fn Version.is_rolled_back(self, ledger: Ledger) -> Bool {
 pub fn Version.conflicts_with(self, writer: Transaction, ledger: Ledger) -> Bool {
   if not @is_creation_seen(writer, ledger) { return true }
   @deleter is some(stamp) and not writer.sees(stamp, ledger) and not ledger.is_rolled_back(stamp)
+}
+
+// Freezing works up to a *horizon*: a number before which every transaction has finished, and
+// looks the same to all open snapshots.
+
+// Whether no snapshot, open or yet to be taken, can see this version.
+pub fn Version.is_dead(self, horizon: Stamp, ledger: Ledger) -> Bool {
+  was_never_created = @creator is :stamped(creator)
+    and ledger.ring.precedes(creator, horizon)
+    and not ledger.is_committed(creator)
+  was_deleted = @deleter is some(deleter)
+    and ledger.ring.precedes(deleter, horizon)
+    and ledger.is_committed(deleter)
+  was_never_created or was_deleted
+}
+
+// Takes the stamps from before the horizon off a version that isn't dead. Such a creator has
+// committed, and such a deleter was rolled back. Returns whether this froze the version.
+pub fn Version.freeze(edit self, horizon: Stamp, ring: Ring) -> Bool {
+  if @deleter is some(deleter) and ring.precedes(deleter, horizon) { @deleter = none }
+  freezes = @creator is :stamped(creator) and ring.precedes(creator, horizon)
+  if freezes { @creator = :frozen }
+  freezes
 }
