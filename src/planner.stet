@@ -1,0 +1,53 @@
+// Decides when to freeze, and which pages. It looks only at each page's oldest stamp.
+//
+// Nothing here can lose a row, since the engine is safe with any choice of pages. What's at stake
+// is whether writers run out of numbers, and how many pages are rewritten.
+import ./engine { Engine, PageId }
+import ./ring { Stamp }
+
+// Every page that freezing can do something for, the one with the oldest stamp first.
+pub fn freezable_pages(engine: Engine) -> List<PageId> { pages_before(engine.horizon(), engine) }
+
+// The pages to freeze before a write, or none if it isn't time to. An empty list means that
+// trimming alone will free some numbers.
+//
+// It's time once a quarter of the ring is in use. Pages whose stamps are all within the last eighth
+// are left alone, since they're likely to be written again soon.
+pub fn due_pages(engine: Engine) -> List<PageId>? {
+  ledger = engine.ledger
+  in_use = ledger.committed.size
+  if in_use < ledger.ring.size() / 4 { return none }
+
+  first_young = ledger.ring.advance(ledger.oldest, in_use - ledger.ring.size() / 8)
+  cutoff = ledger.ring.older(engine.horizon(), first_young)
+  if cutoff == ledger.oldest { return none }  // An open session is in the way.
+  pages_before(cutoff, engine)
+}
+
+fn pages_before(cutoff: Stamp, engine: Engine) -> List<PageId> {
+  var chosen = List<(Int, PageId)>()
+  for table_number, table in engine.tables {
+    for number, page in table.pages {
+      if page.oldest is some(stamp) and engine.ledger.ring.precedes(stamp, cutoff) {
+        chosen.push((engine.ledger.position(stamp), PageId { table: table_number, page: number }))
+      }
+    }
+  }
+
+  chosen.sort_by(((position, _)) => position)
+  chosen.map(((_, id)) => id)
+}
+
+// The open sessions that all have to end before the horizon can move, in order of name. There are
+// none if it's up to date.
+pub fn blockers(engine: Engine) -> List<Text> {
+  horizon = engine.horizon()
+  if horizon == engine.ledger.next() { return [] }
+
+  var names = engine.sessions.filter_map((name, transaction) => {
+    if transaction.floor == horizon { some(copy name) } else { none }
+  })
+
+  names.sort()
+  names
+}

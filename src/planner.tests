@@ -1,0 +1,57 @@
+import ./ring { Ring }
+
+// An engine with a 4-bit counter, one row to a page, and the tables t and u.
+fn two_tables() -> Engine {
+  var engine = Engine(Ring(4), 1)
+  for name in ["t", "u"] {
+    engine.create_table(name) catch _ { panic("the names differ") }
+  }
+
+  engine
+}
+
+fn commit_row(edit engine: Engine, table: Str, key: Str) {
+  engine.begin("writer")
+  _ = engine.write("writer", table, key, "1")
+  _ = engine.finish("writer", true)
+}
+
+fn id(table: Int, page: Int) -> PageId { PageId { table, page } }
+
+test "pages are chosen by age, across tables, and young ones are left alone" {
+  var engine = two_tables()
+  commit_row(edit engine, "u", "a")
+  commit_row(edit engine, "t", "b")
+  commit_row(edit engine, "u", "c")
+  expect due_pages(engine) is none
+
+  commit_row(edit engine, "t", "d")
+  expect due_pages(engine) is some(pages) and pages == [id(1, 0), id(0, 0)]
+  expect freezable_pages(engine) == [id(1, 0), id(0, 0), id(1, 1), id(0, 1)]
+}
+
+test "freezing when it's due keeps writers going" {
+  var engine = two_tables()
+  for count in 0..100 {
+    if due_pages(engine) is some(pages) { expect engine.freeze(pages).trimmed > 0 }
+    commit_row(edit engine, "t", "{count}")
+    expect engine.ledger.headroom() >= 3
+  }
+}
+
+test "the sessions with the oldest snapshot are the blockers" {
+  var engine = two_tables()
+  engine.begin("bob")
+  engine.begin("ann")
+  expect blockers(engine).is_empty()
+
+  commit_row(edit engine, "t", "a")
+  engine.begin("cat")
+  for key in ["b", "c", "d"] { commit_row(edit engine, "t", key) }
+  expect blockers(engine) == ["ann", "bob"]
+  expect due_pages(engine) is none and freezable_pages(engine).is_empty()
+
+  for name in ["ann", "bob"] { _ = engine.finish(name, false) }
+  expect blockers(engine) == ["cat"]
+  expect due_pages(engine) is some(pages) and pages == [id(0, 0)]
+}
