@@ -30,6 +30,18 @@ pub fn Engine.new(ring: Ring, page_rows: PageRows) -> Engine {
   Engine { ledger: Ledger(ring), page_rows }
 }
 
+pub fn Engine.restore(
+  take ledger: Ledger,
+  page_rows: PageRows,
+  take tables: List<Table>,
+) -> Engine {
+  Engine { ledger, page_rows, tables }
+}
+
+pub fn Engine.mark_saved(edit self) {
+  for edit table in @tables { table.mark_saved() }
+}
+
 pub fn Engine.create_table(edit self, name: Str) {
   if @tables.any(table => table.name == name) { fail Refusal.table_exists }
   @tables.push(Table(name, @page_rows))

@@ -18,6 +18,23 @@ pub type Ledger {
 
 pub fn Ledger.new(ring: Ring) -> Ledger { Ledger { ring } }
 
+// The ledger after a restart, when nothing is running. Returns none if it doesn't fit the ring.
+pub fn Ledger.restore(ring: Ring, oldest: Stamp, committed: [Bool], laps: Int) -> Ledger? {
+  if not ring.has(oldest) or committed.size > ring.capacity() { return none }
+  Ledger { ring, oldest, committed: copy committed, laps }
+}
+
+// Accounts for a stamp that was found on a page after a restart. Pages are saved before outcomes,
+// so a kill can leave stamps that the saved ledger never heard of. Those transactions didn't
+// commit, and their numbers mustn't be given out again. Returns false if no kill could explain it.
+pub fn Ledger.recover(edit self, stamp: Stamp) -> Bool {
+  claim result == @holds(stamp)
+
+  if not @ring.has(stamp) or @position(stamp) >= @ring.capacity() { return false }
+  if not @holds(stamp) { @committed.grow_to(@position(stamp) + 1, false) }
+  true
+}
+
 // The number that the next writer gets.
 pub fn Ledger.next(self) -> Stamp { @ring.advance(@oldest, @committed.size) }
 

@@ -13,6 +13,11 @@ pub type Page {
 
 pub fn Page.new() -> Page { Page {} }
 
+pub fn Page.restore(take slots: List<Version?>, ring: Ring) -> Page {
+  oldest = oldest_stamp(slots, ring)
+  Page { slots, oldest }
+}
+
 // The first slot that's free, if the page has `slot_count` of them.
 pub fn Page.free_slot(self, slot_count: Int) -> Int? {
   @slots.find_where(slot => slot is none)

@@ -16,9 +16,34 @@ pub type Table {
   pub readonly pages: List<Page> = [],
   index: Map<Text, List<Place>> = Map(),  // Each key's versions, the oldest first.
   pages_with_room: SortedSet<Int> = SortedSet.new(),
+  pub readonly unsaved_pages: Set<Int> = Set(),
 }
 
 pub fn Table.new(name: Str, page_rows: PageRows) -> Table { Table { name, page_rows } }
+
+// The table after a restart. No snapshot is open, and every later one sees at least what's
+// committed now, so the index needs only the versions that are visible now.
+pub fn Table.restore(
+  name: Str,
+  page_rows: PageRows,
+  take pages: List<Page>,
+  ledger: Ledger,
+) -> Table {
+  reader = Transaction.begin(ledger)
+  var index = Map<Text, List<Place>>(), pages_with_room = SortedSet<Int>()
+  for number, page in pages {
+    if page.free_slot(page_rows) is not none { _ = pages_with_room.add(number) }
+    for slot, contents in page.slots {
+      if contents is some(version) and version.is_visible(reader, ledger) {
+        index[version.key] = [Place { page: number, slot }]
+      }
+    }
+  }
+
+  Table { name, page_rows, pages, index, pages_with_room }
+}
+
+pub fn Table.mark_saved(edit self) { @unsaved_pages.clear() }
 
 pub fn Table.version_at(self, place: Place) -> read Version {
   @pages[place.page].slots[place.slot] else panic("the index lists only versions that exist")
@@ -69,10 +94,12 @@ pub fn Table.insert(edit self, key: Str, value: Str, creator: Stamp, ring: Ring)
   page.insert(slot, key, value, creator, ring)
   if page.free_slot(@page_rows) is none { _ = @pages_with_room.remove(number) }
   @index.get_or_insert(key, []).push(Place { page: number, slot })
+  _ = @unsaved_pages.add(number)
 }
 
 pub fn Table.mark_deleted(edit self, place: Place, deleter: Stamp, ring: Ring) {
   @pages[place.page].mark_deleted(place.slot, deleter, ring)
+  _ = @unsaved_pages.add(place.page)
 }
 
 // Freezes the pages with these numbers.
@@ -80,6 +107,7 @@ pub fn Table.freeze(edit self, numbers: [Int], horizon: Stamp, ledger: Ledger) -
   var sweep = Sweep {}
   for number in numbers {
     @pages[number].freeze(horizon, ledger, edit sweep)
+    _ = @unsaved_pages.add(number)
     if @pages[number].free_slot(@page_rows) is not none { _ = @pages_with_room.add(number) }
   }
 

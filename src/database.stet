@@ -1,0 +1,180 @@
+// An engine, kept in a folder:
+//
+//     catalog     the settings, and each table's name and number of pages
+//     outcomes    the oldest number in use, and whether each from there on has committed
+//     pages/T.P   page P of table T
+//
+// Each file is replaced whole or not at all. There's no log, because the order of the writes is
+// enough. Pages go first, and whichever of them a kill lets through, the outcomes on disk still
+// give the same rows: new stamps count as rolled back, and freezing changes nothing that a reader
+// sees. Replacing the outcomes then commits, and trims, in one step.
+import bytes { Anywhere, Bytes }
+import file_changes
+import io
+import ./engine { Engine, Freeze, PageId }
+import ./formats { Catalog, CatalogEntry, Outcomes, SavedPage }
+import ./ledger { Ledger }
+import ./page { Page }
+import ./ring { Bits, Ring }
+import ./tables { PageRows, Table }
+
+pub type Problem = already_exists | no_database | in_use | damaged(file: Text)
+
+pub unique type Database {
+  pub engine: Engine,
+  folder: io.Folder,
+  lock: io.Lock,
+  // What those two files hold now, so that they aren't rewritten for nothing.
+  catalog: Catalog,
+  outcomes: Outcomes,
+}
+
+// The catalog comes last, so there's no database until all of it is there.
+pub fn create(path: Path, bits: Bits, page_rows: PageRows) {
+  io.make_folders(path)
+  folder = io.Folder.open_to_edit(path)
+  _lock = lock(folder)
+
+  // The only file that may be written over is the one that a killed `create` leaves.
+  outcomes = formats.encode("outcomes", Outcomes {})
+  if folder.exists("catalog")
+      or (folder.exists("outcomes") and folder.read("outcomes") != outcomes) {
+    fail Problem.already_exists
+  }
+
+  folder.make_folders("pages")
+  folder.save("outcomes", outcomes)
+  folder.save("catalog", formats.encode("catalog", Catalog { bits, page_rows, tables: [] }))
+}
+
+// Reads the whole database, and keeps other runs out until it's dropped.
+pub fn open(path: Path) -> Database {
+  folder = io.Folder.open_to_edit(path) catch io.Error { reason: :missing, .. } {
+    fail Problem.no_database
+  }
+
+  held = lock(folder)
+  if not folder.exists("catalog") { fail Problem.no_database }
+
+  // A killed run may have replaced a file without syncing its name. If we built on that, a power
+  // cut could bring back an unfrozen page after its outcomes had been trimmed.
+  folder.sync("pages")
+  folder.sync()
+
+  catalog = read_file<Catalog>(folder, "catalog")
+  outcomes = read_file<Outcomes>(folder, "outcomes")
+  engine = read_engine(folder, catalog, outcomes)
+  Database { engine, folder, lock: held, catalog, outcomes }
+}
+
+fn lock(folder: io.Folder) -> io.Lock {
+  folder.lock(wait: 0s) catch io.Error { reason: :busy, .. } { fail Problem.in_use }
+}
+
+fn page_name(table: Int, page: Int) -> Text { "{table}.{page}" }
+
+fn read_file<T: Bytes<Anywhere> + Owned>(folder: io.Folder, name: Str) -> T {
+  formats.decode<T>(name, folder.read(name)) else fail Problem.damaged(name)
+}
+
+// Pages beyond the catalog's count are from a run that was killed before it committed them. They're
+// ignored, and written over when the table next grows.
+fn read_engine(folder: io.Folder, catalog: Catalog, outcomes: Outcomes) -> Engine {
+  ring = Ring(catalog.bits)
+  var ledger = Ledger.restore(ring, outcomes.oldest, outcomes.committed, outcomes.laps)
+    else fail Problem.damaged("outcomes")
+
+  var tables = List<Table>()
+  for table_number, entry in catalog.tables {
+    var pages = List<Page>()
+    for number in 0..entry.page_count {
+      pages.push(read_page(folder, "pages/{page_name(table_number, number)}", edit ledger))
+    }
+
+    tables.push(Table.restore(entry.name, catalog.page_rows, pages, ledger))
+  }
+
+  Engine.restore(ledger, catalog.page_rows, tables)
+}
+
+fn read_page(folder: io.Folder, name: Str, edit ledger: Ledger) -> Page {
+  saved = read_file<SavedPage>(folder, name)
+  for slot in saved.slots {
+    version = slot else continue
+    if version.creator is :stamped(stamp) and not ledger.recover(stamp) {
+      fail Problem.damaged(name)
+    }
+
+    if version.deleter is some(stamp) and not ledger.recover(stamp) { fail Problem.damaged(name) }
+  }
+
+  Page.restore(saved.slots, ledger.ring)
+}
+
+// Makes everything that has committed durable. If this fails, the database mustn't be used again.
+pub fn Database.save(edit self) {
+  // Nothing is committed or trimmed on disk until the pages that it depends on are there.
+  claim before Database.save_outcomes(_) {
+    Database.save_pages returned _ and Database.save_catalog returned _
+  }
+
+  claim before Database.save_catalog(_) { Database.save_pages returned _ }
+  claim if succeeds { Database.save_outcomes returned _ }
+
+  @save_pages()
+  @save_catalog()
+  @save_outcomes()
+}
+
+// Freezes these pages and trims the outcomes, durably.
+pub fn Database.freeze(edit self, pages: [PageId]) -> Freeze {
+  // A frozen row is committed whatever the outcomes say. So its commit has to be on disk already,
+  // or a kill could keep the frozen part of a transaction and lose the rest.
+  claim before Engine.freeze(_, _) { Database.save returned _ }
+
+  // The trim has to be on disk before the numbers that it freed are used.
+  claim if succeeds {
+    after Engine.freeze(_, _) returned _ { Database.save returned _ }
+  }
+
+  @save()
+  done = @engine.freeze(pages)
+  @save()
+  done
+}
+
+fn Database.save_pages(edit self) {
+  if @engine.tables.all(table => table.unsaved_pages.is_empty()) { return }
+
+  pages = @folder.subfolder("pages")
+  file_changes.save_many((edit batch) => {
+    for table_number, table in @engine.tables {
+      for number in table.unsaved_pages {
+        name = page_name(table_number, number)
+        file = formats.encode("pages/{name}", SavedPage { slots: table.pages[number].slots })
+        batch.stage(pages, name, file_changes.SaveOptions {}, add => add(file))
+      }
+    }
+  })
+
+  @engine.mark_saved()
+}
+
+fn Database.save_catalog(edit self) {
+  tables =
+    @engine.tables.map(table => CatalogEntry { name: table.name, page_count: table.pages.size })
+  if tables == @catalog.tables { return }
+
+  catalog = Catalog { ..@catalog, tables }
+  @folder.save("catalog", formats.encode("catalog", catalog))
+  @catalog = catalog
+}
+
+fn Database.save_outcomes(edit self) {
+  ledger = @engine.ledger
+  outcomes = Outcomes { oldest: ledger.oldest, committed: ledger.committed, laps: ledger.laps }
+  if outcomes == @outcomes { return }
+
+  @folder.save("outcomes", formats.encode("outcomes", outcomes))
+  @outcomes = outcomes
+}

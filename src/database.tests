@@ -1,0 +1,109 @@
+import system { FakeDisk }
+import ./planner
+
+with Fs, Disk, FileInfo, FileControl = FakeDisk.new()
+
+// A new database with a 4-bit counter, one row to a page and one table, t.
+fn small_database() -> Database {
+  create("db", 4, 1)
+  var database = open("db")
+  database.engine.create_table("t")
+  database
+}
+
+fn Database.put_all(edit self, session: Str, keys: [Str], value: Str) {
+  @engine.begin(session)
+  for key in keys { _ = @engine.write(session, "t", key, value) }
+}
+
+fn Database.commit_all(edit self, keys: [Str], value: Str) {
+  @put_all("writer", keys, value)
+  _ = @engine.finish("writer", true)
+}
+
+// Opens the database afresh, and returns what's in t, as in "a=1 b=2".
+fn rows_on_disk() -> Text {
+  var database = open("db")
+  database.engine.begin("reader")
+  database.engine.scan("reader", "t").map(((key, value)) => "{key}={value}").join(" ")
+}
+
+test "a restart keeps what had committed, and rolls back what was running" {
+  var database = small_database()
+  database.commit_all(["a", "b"], "1")
+  database.put_all("ann", ["a", "c"], "2")
+  database.save()
+  _ = take database
+
+  expect rows_on_disk() == "a=1 b=1"
+  var reopened = open("db")
+  reopened.commit_all(["a"], "3")
+  reopened.save()
+  _ = take reopened
+  expect rows_on_disk() == "a=3 b=1"
+}
+
+test "a number that reached a page, but not the outcomes, isn't given out again" {
+  var database = small_database()
+  database.commit_all(["a"], "1")
+  database.save()
+  database.commit_all(["a"], "lost")
+  database.save_pages()
+  _ = take database
+
+  var reopened = open("db")
+  expect reopened.engine.ledger.next() == 2
+  reopened.commit_all(["b"], "1")
+  reopened.save()
+  _ = take reopened
+  expect rows_on_disk() == "a=1 b=1"
+}
+
+test "freezing shrinks the file of outcomes" {
+  var database = small_database()
+  for count in 0..7 { database.commit_all(["a"], "{count}") }
+  database.save()
+  full_size = io.read("db/outcomes").size
+
+  expect database.freeze(planner.freezable_pages(database.engine)).trimmed == 7
+  expect io.read("db/outcomes").size < full_size
+  _ = take database
+  expect rows_on_disk() == "a=6"
+}
+
+test "damage is reported, and never read as an empty page or a rollback" {
+  var database = small_database()
+  database.commit_all(["a"], "1")
+  database.save()
+  _ = take database
+
+  name = each("catalog", "outcomes", "pages/0.0")
+  Fs.files["db/{name}"][5] ^= 1
+  expect open("db") fails Problem.damaged(file) and file == name
+  io.Folder.open_to_edit("db").remove(name)
+  if name == "catalog" {
+    expect open("db") fails Problem.no_database
+  } else {
+    expect open("db") fails io.Error { reason: :missing, .. }
+  }
+}
+
+test "a page from before its outcomes were trimmed is refused" {
+  var database = small_database()
+  database.commit_all(["a"], "1")
+  database.save()
+  stale = io.read("db/pages/0.0")
+  _ = database.freeze(planner.freezable_pages(database.engine))
+  _ = take database
+
+  io.save("db/pages/0.0", stale)
+  expect open("db") fails Problem.damaged("pages/0.0")
+}
+
+test "a database is made once, and opened by one run at a time" {
+  expect open("db") fails Problem.no_database
+  database = small_database()
+  expect open("db") fails Problem.in_use
+  _ = take database
+  expect create("db", 4, 1) fails Problem.already_exists
+}
