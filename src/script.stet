@@ -1,0 +1,88 @@
+// Parses the lines of a script. README.md lists the statements.
+
+pub type Access =
+  | get(table: Text, key: Text)
+  | scan(table: Text)
+  | put(table: Text, key: Text, value: Text)
+  | delete(table: Text, key: Text)
+
+pub type Step = begin | commit | rollback | access(Access)
+
+pub type Statement =
+  | in_session(session: Text, Step)
+  | alone(Access)  // It's a transaction of its own.
+  | create(table: Text)
+  | burn(count: Int)
+  | freeze(max_pages: Int?)
+
+pub table Mistake | message: Str {
+  not_utf8        | "the line isn't UTF-8"
+  unknown         | "unknown statement, or the wrong number of words for it"
+  bad_count       | "expected a count, in digits"
+  empty_session   | "expected a session's name before the colon"
+  needs_session   | "this needs a session, as in `ann: begin`"
+  not_in_session  | "a session can only begin, get, scan, put, delete, commit and rollback"
+}
+
+const blank = ascii_set(" \t")
+
+// Returns none for a blank line or a comment.
+pub fn parse(line: [u8]) -> Statement? {
+  text = (line.utf8() else fail Mistake.not_utf8).trim_chars(blank)
+  if text.is_empty() or text.starts_with("#") { return none }
+
+  (first, rest) = first_word(text)
+  session = first.strip_suffix(":") else return parse_sessionless(text)
+  if session.is_empty() { fail Mistake.empty_session }
+  step = parse_step(rest) else {
+    fail if parse_upkeep(rest) is none { Mistake.unknown } else { Mistake.not_in_session }
+  }
+
+  :in_session(session, step)
+}
+
+fn parse_sessionless(text: Str) -> Statement {
+  match parse_step(text) {
+    some(:access(access)) => :alone(access)
+    some(_) => fail Mistake.needs_session
+    none => parse_upkeep(text) else fail Mistake.unknown
+  }
+}
+
+fn parse_step(text: Str) -> Step? {
+  match words(text) {
+    ["begin"] => :begin
+    ["commit"] => :commit
+    ["rollback"] => :rollback
+    ["get", table, key] => :access(:get(table, key))
+    ["scan", table] => :access(:scan(table))
+    ["put", table, key, _, ..] => :access(:put(table, key, after_words(text, 3)))
+    ["delete", table, key] => :access(:delete(table, key))
+    else => none
+  }
+}
+
+fn parse_upkeep(text: Str) -> Statement? {
+  match words(text) {
+    ["create", table] => :create(table)
+    ["burn", count] => :burn(parse_count(count))
+    ["freeze"] => :freeze(none)
+    ["freeze", count] => :freeze(parse_count(count))
+    else => none
+  }
+}
+
+fn parse_count(digits: Str) -> Int { digits.parse_digits(10) else fail Mistake.bad_count }
+
+fn words(text: Str) -> List<Str> { text.split_in(blank).filter(word => not word.is_empty()) }
+
+fn first_word(text: Str) -> (Str, Str) {
+  (word, rest) = text.cut_in(blank)
+  (word, (rest else "").trim_chars(blank))
+}
+
+fn after_words(text: Str, count: Int) -> Str {
+  var rest = text
+  for _ in 0..count { rest = first_word(rest).1 }
+  rest
+}

@@ -1,0 +1,25 @@
+expect parse("") is none
+expect parse("  # ann: begin") is none
+expect parse("ann: begin") == Statement.in_session("ann", :begin)
+expect parse("\tann:  get t  k ") == Statement.in_session("ann", :access(:get("t", "k")))
+expect parse("put t k  two  words # kept ") == Statement.alone(:put("t", "k", "two  words # kept"))
+expect parse("delete t k:") == Statement.alone(:delete("t", "k:"))
+expect parse("create t") == Statement.create("t")
+expect parse("burn 300") == Statement.burn(300)
+expect parse("freeze") == Statement.freeze(none)
+expect parse("freeze 2") == Statement.freeze(2)
+
+expect parse([0xff]) fails :not_utf8
+expect parse("put t k") fails :unknown
+expect parse("get t k extra") fails :unknown
+expect parse("ann:") fails :unknown
+expect parse("burn -1") fails :bad_count
+expect parse("burn 99999999999999999999") fails :bad_count
+expect parse(": begin") fails :empty_session
+expect parse("commit") fails :needs_session
+expect parse("ann: freeze") fails :not_in_session
+
+test "no line makes the parser panic" (start: u8, rest: List<u8>) {
+  starts: List<Str> = ["", "put ", "ann: put t ", "burn ", "é: "]
+  _ = parse(concat([starts[Int(start) % starts.size], rest])) catch _ { none }
+}
