@@ -1,0 +1,191 @@
+// Runs statements on a database, and words the replies.
+import ./database { Database }
+import ./engine { Refusal }
+import ./planner
+import ./ring { Stamp }
+import ./script { Access, Statement, Step }
+
+// A statement that's outside any session runs in this one. No script can name it.
+const unnamed = ""
+
+pub unique type Runner {
+  database: Database,
+  freezes_automatically: Bool,
+  // Sessions that were rolled back by a refusal, and that the script hasn't ended yet. A script
+  // can't react to a refusal, so the rest of such a transaction is refused too.
+  failed: Set<Text> = Set(),
+  pub readonly replies: Text = "",  // These are held back until their work is durable.
+  pub readonly has_refused: Bool = false,
+}
+
+pub fn Runner.new(take database: Database, freezes_automatically: Bool) -> Runner {
+  Runner { database, freezes_automatically }
+}
+
+// Saves the work of the statements so far, and only then gives out their replies.
+pub fn Runner.settle(edit self) -> Text {
+  claim if succeeds { Database.save returned _ }
+
+  @database.save()
+  replace(edit @replies, "")
+}
+
+pub fn Runner.run(edit self, statement: Statement) {
+  session = if statement is :in_session(name, _) { name } else { unnamed }
+  if statement is :in_session(_, step) and @failed.has(session) {
+    @run_in_failed(session, step)
+    return
+  }
+
+  reply = @carry_out(statement) catch Refusal(refusal) { @refuse(session, refusal) }
+  @reply(session, reply)
+}
+
+// Rolls back the sessions that the script left open.
+pub fn Runner.close_sessions(edit self) {
+  for session in @database.engine.sessions.keys().sorted() {
+    @roll_back(session)
+    @reply(session, "rolled back, since the script ended")
+  }
+}
+
+fn Runner.carry_out(edit self, statement: Statement) -> Text {
+  match statement {
+    :in_session(session, step) => @take_step(session, step)
+    :alone(access) => {
+      @database.engine.begin(unnamed)
+      reply = @access(unnamed, access)
+      if @database.engine.finish(unnamed, true) is some(stamp) {
+        "{reply}, committed as {stamp}"
+      } else {
+        reply
+      }
+    }
+    :create(table) => {
+      @database.engine.create_table(table)
+      "created {table}"
+    }
+    :burn(count) => @burn(count)
+    :freeze(max_pages) => @freeze(max_pages)
+  }
+}
+
+fn Runner.take_step(edit self, session: Str, step: Step) -> Text {
+  match step {
+    :begin => {
+      @database.engine.begin(session)
+      "began"
+    }
+    :commit => ending("committed", @database.engine.finish(session, true))
+    :rollback => ending("rolled back", @database.engine.finish(session, false))
+    :access(access) => @access(session, access)
+  }
+}
+
+fn ending(verb: Str, number: Stamp?) -> Text {
+  if number is some(stamp) { "{verb} as {stamp}" } else { "{verb}, with nothing written" }
+}
+
+fn Runner.access(edit self, session: Str, access: Access) -> Text {
+  match access {
+    :get(table, key) => {
+      value = @database.engine.get(session, table, key) else return "no row {key}"
+      "{key} = {value}"
+    }
+    :scan(table) => {
+      rows = @database.engine.scan(session, table)
+      var reply = "{rows.size.with_noun("row", "rows")} in {table}"
+      for (key, value) in rows { reply.add("\n  {key} = {value}") }
+      reply
+    }
+    :put(table, key, value) => {
+      @freeze_if_due()
+      _ = @database.engine.write(session, table, key, value)
+      "put {key}"
+    }
+    :delete(table, key) => {
+      @freeze_if_due()
+      had_row = @database.engine.write(session, table, key, none)
+      if had_row { "deleted {key}" } else { "no row {key}" }
+    }
+  }
+}
+
+// Commits transactions that write nothing, to move the counter on.
+fn Runner.burn(edit self, count: Int) -> Text {
+  for burned in 0..count {
+    @database.engine.begin(unnamed)
+    @freeze_if_due()
+    _ = @database.engine.writer_number(unnamed) catch refusal {
+      return "burned {burned} of {count}, then {@refuse(unnamed, refusal)}"
+    }
+
+    _ = @database.engine.finish(unnamed, true)
+  }
+
+  "burned {count}"
+}
+
+fn Runner.freeze(edit self, max_pages: Int?) -> Text {
+  var pages = planner.freezable_pages(@database.engine)
+  if max_pages is some(limit) { pages.truncate(limit) }
+  done = @database.freeze(pages)
+  "froze {done.pages.with_noun("page", "pages")}: {done.frozen} frozen, {done.removed} removed, "
+    + "{done.trimmed.with_noun("outcome", "outcomes")} trimmed, "
+    + "headroom {@database.engine.ledger.headroom()}"
+}
+
+fn Runner.freeze_if_due(edit self) {
+  if @freezes_automatically and planner.due_pages(@database.engine) is some(pages) {
+    _ = @database.freeze(pages)
+  }
+}
+
+// Rolls back the session's transaction, if it has one, and returns the reply.
+fn Runner.refuse(edit self, session: Str, refusal: Refusal) -> Text {
+  @has_refused = true
+
+  // The unnamed session ends first, so that it isn't listed as a blocker. Any other may be one.
+  if @database.engine.sessions.has(unnamed) { @roll_back(unnamed) }
+  reply = "refused: {@explain(refusal)}"
+  if not @database.engine.sessions.has(session) { return reply }
+
+  @roll_back(session)
+  _ = @failed.add(session)
+  "{reply}; rolled back"
+}
+
+fn Runner.explain(self, refusal: Refusal) -> Text {
+  match refusal {
+    :no_such_table => "no such table"
+    :table_exists => "the table exists"
+    :not_open => "no transaction is open"
+    :already_open => "a transaction is open already"
+    :conflict => "a concurrent transaction wrote this key"
+    :out_of_numbers => {
+      engine = @database.engine
+      if engine.horizon() == engine.ledger.oldest {
+        "out of transaction numbers, and freezing is blocked by {planner.blockers(engine).join(", ")}"
+      } else {
+        "out of transaction numbers until the next freeze"
+      }
+    }
+  }
+}
+
+fn Runner.run_in_failed(edit self, session: Str, step: Step) {
+  if step is :commit | :rollback { _ = @failed.swap_remove(session) }
+  @reply(
+    session,
+    if step is :rollback { "rolled back" } else { "refused: the transaction was rolled back" },
+  )
+}
+
+fn Runner.roll_back(edit self, session: Str) {
+  _ = @database.engine.finish(session, false) catch _ { panic("the session is open") }
+}
+
+fn Runner.reply(edit self, session: Str, text: Str) {
+  if session != unnamed { @replies.add("{session}: ") }
+  @replies.add("{text}\n")
+}
