@@ -110,6 +110,18 @@ test "freezing by hand takes the oldest pages first" with scenarios {
     burned 4 of 5, then refused: out of transaction numbers until the next freeze
     > freeze 1
     froze 1 page: 1 frozen, 1 removed, 2 outcomes trimmed, headroom 2
+    > pages t
+    2 pages in t
+      page 0: frozen
+        a = 2  [frozen]
+      page 1: oldest stamp 2 (age 5)
+        b = 1  [created by 2]
+    > status
+    headroom: 2 of 7, or 7 after a freeze
+    blocked by: nobody
+    counter: next 7 of 0..15, wrapped 0 times
+    outcomes: 5 kept, from 2
+    table t: 2 pages, 1 unfrozen, oldest stamp 2 (age 5)
     > freeze
     froze 1 page: 1 frozen, 0 removed, 5 outcomes trimmed, headroom 7
     """

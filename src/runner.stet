@@ -2,6 +2,7 @@
 import ./database { Database }
 import ./engine { Refusal }
 import ./planner
+import ./reports
 import ./ring { Stamp }
 import ./script { Access, Statement, Step }
 
@@ -67,6 +68,11 @@ fn Runner.carry_out(edit self, statement: Statement) -> Text {
     }
     :burn(count) => @burn(count)
     :freeze(max_pages) => @freeze(max_pages)
+    :status => reports.status(@database.engine)
+    :pages(table) => {
+      engine = @database.engine
+      reports.pages(engine.tables[engine.table_number(table)], engine.ledger)
+    }
   }
 }
 

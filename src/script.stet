@@ -14,6 +14,8 @@ pub type Statement =
   | create(table: Text)
   | burn(count: Int)
   | freeze(max_pages: Int?)
+  | status
+  | pages(table: Text)
 
 pub table Mistake | message: Str {
   not_utf8        | "the line isn't UTF-8"
@@ -68,6 +70,8 @@ fn parse_upkeep(text: Str) -> Statement? {
     ["burn", count] => :burn(parse_count(count))
     ["freeze"] => :freeze(none)
     ["freeze", count] => :freeze(parse_count(count))
+    ["status"] => :status
+    ["pages", table] => :pages(table)
     else => none
   }
 }

@@ -8,6 +8,8 @@ expect parse("create t") == Statement.create("t")
 expect parse("burn 300") == Statement.burn(300)
 expect parse("freeze") == Statement.freeze(none)
 expect parse("freeze 2") == Statement.freeze(2)
+expect parse("status") == Statement.status
+expect parse("pages t") == Statement.pages("t")
 
 expect parse([0xff]) fails :not_utf8
 expect parse("put t k") fails :unknown

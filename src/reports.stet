@@ -1,0 +1,87 @@
+// The replies to `status` and `pages`.
+import ./engine { Engine }
+import ./ledger { Ledger }
+import ./planner
+import ./ring { Stamp }
+import ./tables { Table }
+import ./version { Version }
+
+// The headroom, what's in its way, and a line for each table and open session.
+pub fn status(engine: Engine) -> Text {
+  ledger = engine.ledger
+  capacity = ledger.ring.capacity()
+  horizon = engine.horizon()
+  blockers = planner.blockers(engine)
+
+  var lines: List<Text> = [
+    "headroom: {ledger.headroom()} of {capacity}, or {capacity - ledger.age(horizon)} after a freeze",
+    if blockers.is_empty() {
+      "blocked by: nobody"
+    } else {
+      "blocked by: {blockers.join(", ")}, at {aged(horizon, ledger)}"
+    },
+    "counter: next {ledger.next()} of 0..{ledger.ring.size() - 1}, "
+      + "wrapped {ledger.wraps().with_noun("time", "times")}",
+    "outcomes: {ledger.committed.size} kept, from {ledger.oldest}",
+  ]
+  for table in engine.tables { lines.push(table_summary(table, ledger)) }
+  lines.append(session_summaries(engine))
+  lines.join("\n")
+}
+
+fn table_summary(table: Table, ledger: Ledger) -> Text {
+  stamps = table.pages.filter_map(page => page.oldest)
+  "table {table.name}: {table.pages.size.with_noun("page", "pages")}, {stamps.size} unfrozen"
+    + if stamps.max_by(stamp => ledger.age(stamp)) is some(oldest) {
+      ", oldest stamp {aged(oldest, ledger)}"
+    } else {
+      ""
+    }
+}
+
+// The session that needs the oldest number comes first.
+fn session_summaries(engine: Engine) -> List<Text> {
+  ledger = engine.ledger
+  var sessions = engine.sessions.entry_list()
+  sessions.sort_by(entry => (ledger.position(entry.value.floor), entry.key[..]))
+  sessions.map(entry => {
+    role = if entry.value.number is some(stamp) { "writing as {stamp}" } else { "reading" }
+    "session {entry.key}: {role}, needs outcomes from {aged(entry.value.floor, ledger)}"
+  })
+}
+
+// Each page's oldest stamp, and every version on it, whoever can see it.
+pub fn pages(table: Table, ledger: Ledger) -> Text {
+  var report = "{table.pages.size.with_noun("page", "pages")} in {table.name}"
+  for number, page in table.pages {
+    state = if page.oldest is some(stamp) { "oldest stamp {aged(stamp, ledger)}" } else { "frozen" }
+    report.add("\n  page {number}: {state}")
+    for slot in page.slots {
+      if slot is some(version) { report.add("\n    {version_summary(version, ledger)}") }
+    }
+  }
+
+  report
+}
+
+fn version_summary(version: Version, ledger: Ledger) -> Text {
+  creation = match version.creator {
+    :frozen => "frozen"
+    :stamped(stamp) => "created by {with_outcome(stamp, ledger)}"
+  }
+
+  deletion = if version.deleter is some(stamp) {
+    "; deleted by {with_outcome(stamp, ledger)}"
+  } else {
+    ""
+  }
+
+  "{version.key} = {version.value}  [{creation}{deletion}]"
+}
+
+fn with_outcome(stamp: Stamp, ledger: Ledger) -> Text {
+  if ledger.is_committed(stamp) { return "{stamp}" }
+  if ledger.is_rolled_back(stamp) { "{stamp}, rolled back" } else { "{stamp}, running" }
+}
+
+fn aged(stamp: Stamp, ledger: Ledger) -> Text { "{stamp} (age {ledger.age(stamp)})" }

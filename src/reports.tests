@@ -1,0 +1,57 @@
+import ./ring { Ring }
+
+fn write(edit engine: Engine, session: Str, key: Str, value: Str?, commits: Bool?) {
+  engine.begin(session)
+  _ = engine.write(session, "t", key, value)
+  if commits is some(outcome) { _ = engine.finish(session, outcome) }
+}
+
+// The counter has just wrapped. Ann reads from before that, and Bob is writing.
+fn busy_engine() -> Engine {
+  var engine = Engine(Ring(4), 2)
+  for name in ["t", "empty"] { engine.create_table(name) }
+  for count in 0..14 {
+    write(edit engine, "writer", "a", "{count}", true)
+    _ = engine.freeze(planner.freezable_pages(engine))
+  }
+
+  write(edit engine, "writer", "b", "1", true)
+  engine.begin("ann")
+  write(edit engine, "writer", "c", "1", false)
+  write(edit engine, "bob", "b", none, none)
+  engine
+}
+
+test "the status gives the headroom, and names the session in the way" {
+  expect status(busy_engine()) == """
+    headroom: 4 of 7, or 5 after a freeze
+    blocked by: ann, at 15 (age 2)
+    counter: next 1 of 0..15, wrapped 1 time
+    outcomes: 3 kept, from 14
+    table t: 2 pages, 2 unfrozen, oldest stamp 14 (age 3)
+    table empty: 0 pages, 0 unfrozen
+    session ann: reading, needs outcomes from 15 (age 2)
+    session bob: writing as 0, needs outcomes from 0 (age 1)
+    """
+}
+
+test "the status of a new database" {
+  expect status(Engine(Ring(8), 64)) == """
+    headroom: 127 of 127, or 127 after a freeze
+    blocked by: nobody
+    counter: next 0 of 0..255, wrapped 0 times
+    outcomes: 0 kept, from 0
+    """
+}
+
+test "the pages show every stamp" {
+  engine = busy_engine()
+  expect pages(engine.tables[0], engine.ledger) == """
+    2 pages in t
+      page 0: oldest stamp 14 (age 3)
+        b = 1  [created by 14; deleted by 0, running]
+        a = 13  [frozen]
+      page 1: oldest stamp 15 (age 2)
+        c = 1  [created by 15, rolled back]
+    """
+}
