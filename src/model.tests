@@ -1,0 +1,92 @@
+// A plain model of the store. Its numbers never wrap, a snapshot is a copy of all the rows, and
+// nothing is ever frozen. Users should be unable to tell the engine from it.
+
+pub data Row { table: Text, key: Text }
+
+type Session {
+  rows: Map<Row, Text>,
+  written: Set<Row> = Set(),
+  written_by_others: Set<Row> = Set(),  // by transactions that committed after this one began
+  first_unseen: Int,
+  number: Int? = none,
+}
+
+pub type Model {
+  counter_size: Int,
+  rows: Map<Row, Text> = Map(),
+  next: Int = 0,
+  sessions: Map<Text, Session> = Map(),
+}
+
+pub type Refused { reason: Text }
+
+pub fn Refused.text(self) -> Text { "refused: {@reason}" }
+
+pub fn Model.new(counter_size: Int) -> Model { Model { counter_size } }
+
+pub fn Model.is_open(self, name: Str) -> Bool { @sessions.has(name) }
+
+pub fn Model.restart(edit self) { @sessions.clear() }
+
+pub fn Model.begin(edit self, name: Str) {
+  first_unseen = @sessions.values().filter_map(session => session.number).min() else @next
+  @sessions[name] = Session { rows: @rows, first_unseen }
+}
+
+// Returns the transaction's number as a user sees it.
+pub fn Model.finish(edit self, name: Str, commits: Bool) -> Int? {
+  session = @sessions.swap_remove(name) else panic("it's open")
+  if commits {
+    for row in session.written {
+      if session.rows.get(row) is some(value) {
+        @rows[row] = value
+      } else {
+        _ = @rows.swap_remove(row)
+      }
+
+      for _, edit other in @sessions { _ = other.written_by_others.add(row) }
+    }
+  }
+
+  (try session.number) % @counter_size
+}
+
+pub fn Model.get(self, name: Str, row: Row) -> Text? { @sessions[name].rows.get(row) }
+
+pub fn Model.write(edit self, name: Str, row: Row, value: Text?) {
+  if @sessions[name].written_by_others.has(row)
+      or @sessions.any((other, session) => other != name and session.written.has(row)) {
+    fail Refused { reason: "a concurrent transaction wrote this key" }
+  }
+
+  if @sessions[name].number is none {
+    if @best_headroom() == 0 {
+      fail Refused {
+        reason: "out of transaction numbers, and freezing is blocked by {@blockers()}",
+      }
+    }
+
+    @sessions[name].number = @next
+    @next += 1
+  }
+
+  edit session = @sessions[name]
+  _ = session.written.add(row)
+  if value is some(text) { session.rows[row] = text } else { _ = session.rows.swap_remove(row) }
+}
+
+fn Model.oldest_in_question(self) -> Int {
+  @sessions.values().map(session => session.first_unseen).min() else @next
+}
+
+// How many more numbers can be given out before one would be half the counter from another.
+pub fn Model.best_headroom(self) -> Int { @oldest_in_question() + @counter_size / 2 - 1 - @next }
+
+pub fn Model.blockers(self) -> Text {
+  oldest = @oldest_in_question()
+  if oldest == @next { return "nobody" }
+  @sessions.keys()
+    .sorted()
+    .filter(name => name != "" and @sessions[name].first_unseen == oldest)
+    .join(", ")
+}

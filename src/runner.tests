@@ -1,0 +1,159 @@
+// Compares every reply with the model's, over many turns of the counter.
+import random
+import system { FakeDisk }
+import ./database
+import ./model { Model, Refused, Row }
+import ./ring { Bits }
+import ./tables { PageRows }
+
+with Fs, Disk, FileInfo, FileControl = FakeDisk.new()
+
+const table_names: List<Text> = ["t", "u"]
+const keys: List<Text> = ["a", "b", "c"]
+const session_names: List<Text> = ["ann", "bob", "cat"]
+
+// Cat only reads, so no conflict ends her transaction, and her snapshot gets old.
+const writer_names: List<Text> = ["ann", "bob", "outsider"]
+
+unique type Trial { runner: Runner, model: Model, rng: random.Rng, refusals: Set<Text> = Set() }
+
+fn Trial.send(edit self, line: Str) -> Text {
+  @runner.run(script.parse(line) else panic("it's a statement"))
+  replace(edit @runner.replies, "").trim_end()
+}
+
+fn Trial.pick(edit self, choices: [Text]) -> Text { choices[@rng.below(choices.size)] }
+
+fn Trial.begin_or_end(edit self, name: Str) {
+  if not @model.is_open(name) {
+    @model.begin(name)
+    expect @send("{name}: begin") == "{name}: began"
+    return
+  }
+
+  commits = @rng.below(3) > 0
+  (word, verb) = if commits { ("commit", "committed") } else { ("rollback", "rolled back") }
+  rest = if @model.finish(name, commits) is some(number) {
+    " as {number}"
+  } else {
+    ", with nothing written"
+  }
+
+  expect @send("{name}: {word}") == "{name}: {verb}{rest}"
+}
+
+// Puts or deletes a row, in this session or, if that isn't open, in a transaction of its own.
+fn Trial.write(edit self, chosen: Str) {
+  row = Row { table: @pick(table_names), key: @pick(keys) }
+  value = if @rng.below(4) == 0 { none } else { some("{@rng.below(1000)}") }
+  statement = if value is some(text) {
+    "put {row.table} {row.key} {text}"
+  } else {
+    "delete {row.table} {row.key}"
+  }
+
+  is_alone = not @model.is_open(chosen)
+  (name, prefix) = if is_alone { ("", "") } else { (copy chosen, "{chosen}: ") }
+  if is_alone { @model.begin(name) }
+
+  reply = @send("{prefix}{statement}")
+  var expected = "no row {row.key}"
+  if value is not none or @model.get(name, row) is not none {
+    @model.write(name, row, value) catch refused {
+      _ = @model.finish(name, false)
+      _ = @refusals.add(refused.text().cut(',').0)
+      expect reply == "{prefix}{refused.text()}{if is_alone { "" } else { "; rolled back" }}"
+      if not is_alone { expect @send("{prefix}rollback") == "{prefix}rolled back" }
+      return
+    }
+
+    expected = if value is none { "deleted {row.key}" } else { "put {row.key}" }
+  }
+
+  if is_alone and @model.finish(name, true) is some(number) {
+    expected += ", committed as {number}"
+  }
+
+  expect reply == "{prefix}{expected}"
+}
+
+fn Trial.freeze(edit self) {
+  if @rng.below(2) == 0 {
+    expect @send("freeze {@rng.below(3)}").starts_with("froze ")
+  } else {
+    expect @send("freeze").ends_with("headroom {@model.best_headroom()}")
+  }
+}
+
+// Checks all that one session can read, by key and by scan.
+fn Trial.check_reads(edit self, name: Str) {
+  for table in table_names {
+    var listed = List<Text>()
+    for key in keys {
+      found = @model.get(name, Row { table, key }).map(value => "{key} = {value}")
+      expect @send("{name}: get {table} {key}") == "{name}: {found else "no row {key}"}"
+      if found is some(line) { listed.push("\n  {line}") }
+    }
+
+    expect @send("{name}: scan {table}")
+      == "{name}: {listed.size.with_noun("row", "rows")} in {table}{listed.join("")}"
+  }
+}
+
+fn Trial.check_everything(edit self) {
+  status = @send("status")
+  expect status.lines()[0].ends_with("or {@model.best_headroom()} after a freeze")
+  expect status.lines()[1].cut_text(", at ").0 == "blocked by: {@model.blockers()}"
+
+  for name in session_names {
+    if @model.is_open(name) { @check_reads(name) }
+  }
+
+  @begin_or_end("newcomer")
+  @check_reads("newcomer")
+  @begin_or_end("newcomer")
+}
+
+// The sessions are left open, as a kill would leave them.
+fn restart(take trial: Trial) -> Trial {
+  Trial { runner, model, rng, refusals } = take trial
+  var stopping = runner, restarted_model = model
+  _ = stopping.settle()
+  _ = take stopping
+  restarted_model.restart()
+  Trial { runner: Runner(database.open("db"), true), model: restarted_model, rng, refusals }
+}
+
+// A session begins or ends once in about `patience` steps.
+fn run_trial(seed: Int, bits: Bits, page_rows: PageRows, patience: Int, steps: Int) -> Trial {
+  database.create("db", bits, page_rows)
+  runner = Runner(database.open("db"), true)
+  var trial = Trial { runner, model: Model(1 << bits), rng: random.new(seed) }
+  for table in table_names { _ = trial.send("create {table}") }
+
+  for _ in 0..steps {
+    if trial.rng.below(patience) == 0 { trial.begin_or_end(trial.pick(session_names)) }
+    match trial.rng.below(100) {
+      0 => trial = restart(trial)
+      1..=7 => trial.freeze()
+      else => trial.write(trial.pick(writer_names))
+    }
+
+    trial.check_everything()
+  }
+
+  trial
+}
+
+test "long runs agree with the model, and meet wraps and both refusals" {
+  set_time_limit(120s)
+  (bits, patience) = each((4, 2), (4, 8), (5, 12))
+  trial = run_trial(each(0..4), bits, each(1, 3), patience, 1000)
+  expect trial.runner.database.engine.ledger.wraps() >= 3
+  expect trial.refusals.size == 2
+}
+
+test "short runs agree with the model" (seed: u32) {
+  set_time_limit(120s)
+  _ = run_trial(seed, 4, 2, 2, 60)
+}
