@@ -39,6 +39,7 @@ pub fn create(path: Path, bits: Bits, page_rows: PageRows) {
   outcomes = formats.encode("outcomes", Outcomes {})
   if folder.exists("catalog")
       or (folder.exists("outcomes") and folder.read("outcomes") != outcomes) {
+    folder.sync()  // The run that made it may have failed before it was durable.
     fail Problem.already_exists
   }
 

@@ -1,5 +1,8 @@
 // These tests run the real main on a simulated machine.
-import server/scenarios { CommandResult, becomes_true, run_command, start_command, write_file }
+import server/scenarios {
+  CommandResult, becomes_true, check_all_or_nothing, check_concurrent, power_loss, run_command,
+  start_command, write_file,
+}
 
 // Runs a scene on a new database, with a 4-bit counter, two rows to a page and the table t.
 fn with_database(scene: fn()) {
@@ -164,5 +167,135 @@ test "each way that a command can be wrong has its exit code" with scenarios {
       exit_code: 3,
       stderr: "wrapdb: the database's file outcomes is damaged, or doesn't belong with the others\n",
     }
+  })
+}
+
+// Leaves unfrozen rows on several pages of two tables, among them a deleted one and a rolled back
+// one, with stamps from both sides of the wrap and no headroom.
+fn fill_to_the_limit() {
+  expect run_command("run db", input: "burn 12\nfreeze").exit_code == 0
+  script = """
+    create u
+    put t round 0
+    put t old 1
+    put u round 0
+    put u deleted 1
+    delete u deleted
+    ann: begin
+    ann: put t undone 1
+    ann: delete t old
+    ann: rollback
+    put u old 1
+    status
+    """
+  expect run_command("run db --manual-freeze", input: script).stdout.contains("headroom: 0 of 7")
+}
+
+// Reads the tables, and checks that they read the same after the counter has gone all the way
+// round, and again after a power cut.
+fn lasting_rows() -> Text {
+  scans = "scan t\nscan u\n"
+  first = run_command("run db", input: scans)
+  expect first.exit_code == 0
+  expect run_command("run db", input: "burn 17\n{scans}").stdout == "burned 17\n{first.stdout}"
+  power_loss()
+  expect run_command("run db", input: scans) == first
+  first.stdout
+}
+
+fn rows_after(round: Int) -> Text {
+  "2 rows in t\n  old = 1\n  round = {round}\n2 rows in u\n  old = 1\n  round = {round}\n"
+}
+
+// A transaction that changes a row in each table.
+fn round_script(round: Int) -> Text {
+  "w: begin\nw: put t round {round}\nw: put u round {round}\nw: commit\n"
+}
+
+test "whatever fails during a freeze, every row stays as it was" with scenarios {
+  set_time_limit(120s)
+  with_database(() => {
+    fill_to_the_limit()
+    _ = simulate(() => run_command("run db", input: "freeze"))
+    expect lasting_rows() == rows_after(0)
+  })
+}
+
+test "whatever fails, a commit that's frozen at once is kept whole or not at all" with scenarios {
+  set_time_limit(120s)
+  with_database(() => {
+    fill_to_the_limit()
+    reply = simulate(() => run_command("run db", input: "{round_script(1)}freeze\n"))
+    rows = lasting_rows()
+    expect rows == rows_after(1)
+      or (rows == rows_after(0) and not reply.stdout.contains("committed"))
+  })
+}
+
+test "whatever fails, no commit that was reported is lost" with scenarios {
+  set_time_limit(120s)
+  with_database(() => {
+    fill_to_the_limit()
+    reported = simulate(() => {
+      var last_reported = 0
+      for round in 1..=3 {
+        reply = run_command("run db", input: "{round_script(round)}burn 2\n")
+        if reply.stdout.contains("committed") { last_reported = round }
+      }
+
+      last_reported
+    })
+
+    rows = lasting_rows()
+    expect [0, 1, 2, 3].any(round => round >= reported and rows == rows_after(round))
+  })
+}
+
+test "a transaction is all or nothing, even if its recovery fails too" with scenarios {
+  set_time_limit(120s)
+  with_database(() => {
+    fill_to_the_limit()
+    write_file("scans", "scan t\nscan u\n")
+    check_all_or_nothing(
+      "run db",
+      input: round_script(1),
+      reads: ["run db scans"],
+      ignored_files: ["db"],  // A second try uses another number and other slots.
+    )
+  })
+}
+
+test "whatever fails while a database is made, it can be made again or used" with scenarios {
+  scenarios.run(main, autostart: false, () => {
+    first = simulate(() => run_command("init db"))
+    if first.exit_code != 0 { _ = run_command("init db") }
+    check("> create t\ncreated t\n> put t a 1\nput a, committed as 0")
+    power_loss()
+    check("> get t a\na = 1")
+  })
+}
+
+test "a database that's said to exist survives a power cut, even if its last sync failed"
+    with scenarios {
+  scenarios.run(main, autostart: false, () => {
+    faults = "error(Disk.sync_yielding, 6, failed(other)), late_power_loss(after_failed_sync, 1)"
+    expect simulate(replay: faults, () => run_command("init db")).exit_code == 3
+    expect run_command("init db").stderr == "wrapdb: that folder has a database already\n"
+    check("> create t\ncreated t")
+  })
+}
+
+test "two runs at once act as if one ran after the other" with scenarios {
+  set_time_limit(120s)
+  with_database(() => {
+    write_file("scans", "scan t\nstatus\n")
+    check_concurrent(
+      "run db",
+      "run db",
+      reads: ["run db scans"],
+      busy: ["in use"],
+      first_input: "put t a 1\nfreeze\n",
+      second_input: "put t a 2\nput t b 2\n",
+    )
   })
 }
