@@ -7,7 +7,7 @@
 pub type Bits = Int where 4 <= it <= 16
 
 // A transaction number, as it's written on a row.
-pub type Stamp = Int where 0 <= it < 1 << 16
+pub type Stamp = u16
 
 type Half = Int where 8 <= it <= 1 << 15
 
@@ -28,12 +28,14 @@ pub fn Ring.has(self, stamp: Stamp) -> Bool { stamp < @size() }
 pub fn Ring.advance(self, from: Stamp, steps: Int) -> Stamp {
   require @has(from), 0 <= steps < @size()
 
-  if from + steps < @size() { from + steps } else { from + steps - @size() }
+  sum = Int(from) + steps
+  u16(if sum < @size() { sum } else { sum - @size() })
 }
 
 // How many steps forward it takes to get from one number to another.
 pub fn Ring.distance(self, from: Stamp, to: Stamp) -> Int {
-  if from <= to { to - from } else { to - from + @size() }
+  difference = Int(to) - Int(from)
+  if difference >= 0 { difference } else { difference + @size() }
 }
 
 // Whether `earlier` is in the past of `later`.
