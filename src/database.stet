@@ -99,6 +99,9 @@ fn read_engine(folder: io.Folder, catalog: Catalog, outcomes: Outcomes) -> Engin
 }
 
 fn read_page(folder: io.Folder, name: Str, edit ledger: Ledger) -> Page {
+  claim ledger.extends(old ledger)
+  claim if succeeds { result.is_tracked(ledger) }
+
   saved = read_file<SavedPage>(folder, name)
   for slot in saved.slots {
     version = slot else continue
@@ -109,7 +112,7 @@ fn read_page(folder: io.Folder, name: Str, edit ledger: Ledger) -> Page {
     if version.deleter is some(stamp) and not ledger.recover(stamp) { fail Problem.damaged(name) }
   }
 
-  Page.restore(saved.slots, ledger.ring)
+  Page.restore(saved.slots, ledger)
 }
 
 // Makes everything that has committed durable. If this fails, the database mustn't be used again.

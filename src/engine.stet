@@ -25,6 +25,10 @@ pub type Engine {
   pub readonly tables: List<Table> = [],
   pub readonly sessions: Map<Text, Transaction> = Map(),
 }
+  // Every stamp on every page, and every number that an open session compares stamps with, is still
+  // in the ledger. So none has been given out twice, and none seems to come from the future.
+  claim every table in @tables { table.is_tracked(@ledger) }
+  claim every _, transaction in @sessions { transaction.is_known(@ledger) }
 
 pub fn Engine.new(ring: Ring, page_rows: PageRows) -> Engine {
   Engine { ledger: Ledger(ring), page_rows }
@@ -35,6 +39,8 @@ pub fn Engine.restore(
   page_rows: PageRows,
   take tables: List<Table>,
 ) -> Engine {
+  proved require every table in tables { table.is_tracked(ledger) }
+
   Engine { ledger, page_rows, tables }
 }
 
@@ -88,13 +94,15 @@ pub fn Engine.write(edit self, session: Str, table_name: Str, key: Str, value: S
 
   stamp = @writer_number(session)
   edit table = @tables[number]
-  if current is some(place) { table.mark_deleted(place, stamp, @ledger.ring) }
-  if value is some(text) { table.insert(key, text, stamp, @ledger.ring) }
+  if current is some(place) { table.mark_deleted(place, stamp, @ledger) }
+  if value is some(text) { table.insert(key, text, stamp, @ledger) }
   current is not none
 }
 
 // The session's transaction number, which it's given now if it has none yet.
 pub fn Engine.writer_number(edit self, session: Str) -> Stamp {
+  claim if succeeds { @ledger.holds(result) }
+
   edit transaction = @sessions.get(session) else fail Refusal.not_open
   if transaction.number is some(stamp) { return stamp }
   stamp = @ledger.assign() else fail Refusal.out_of_numbers
@@ -105,13 +113,28 @@ pub fn Engine.writer_number(edit self, session: Str) -> Stamp {
 // How far freezing may go: every transaction before this one has finished, and looks the same to
 // all open snapshots.
 pub fn Engine.horizon(self) -> Stamp {
+  claim @is_safe_horizon(result)
+
   var horizon = @ledger.first_unfinished()
   for _, transaction in @sessions { horizon = @ledger.ring.older(horizon, transaction.floor) }
   horizon
 }
 
+spec fn Engine.is_safe_horizon(self, horizon: Stamp) -> Bool {
+  @ledger.spans(horizon)
+    and (every stamp in @ledger.running { @ledger.is_in_order(horizon, stamp) })
+    and every _, transaction in @sessions { @ledger.is_in_order(horizon, transaction.floor) }
+}
+
 // The oldest number that a page or an open session still needs.
 fn Engine.oldest_needed(self) -> Stamp {
+  claim @is_safe_horizon(result)
+  claim every table in @tables {
+    every page in table.pages {
+      if page.oldest is some(stamp) { @ledger.is_in_order(result, stamp) }
+    }
+  }
+
   var oldest = @horizon()
   for table in @tables {
     for page in table.pages {

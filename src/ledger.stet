@@ -29,6 +29,7 @@ pub fn Ledger.restore(ring: Ring, oldest: Stamp, committed: [Bool], laps: Int) -
 // commit, and their numbers mustn't be given out again. Returns false if no kill could explain it.
 pub fn Ledger.recover(edit self, stamp: Stamp) -> Bool {
   claim result == @holds(stamp)
+  claim @extends(old self)
 
   if not @ring.has(stamp) or @position(stamp) >= @ring.capacity() { return false }
   if not @holds(stamp) { @committed.grow_to(@position(stamp) + 1, false) }
@@ -56,6 +57,14 @@ pub fn Ledger.spans(self, stamp: Stamp) -> Bool {
   @ring.has(stamp) and @position(stamp) <= @committed.size
 }
 
+// Whether `a` was given out no later than `b`.
+pub spec fn Ledger.is_in_order(self, a: Stamp, b: Stamp) -> Bool { @position(a) <= @position(b) }
+
+// Whether every number that `earlier` has in use is still in use, and in the same place.
+pub spec fn Ledger.extends(self, earlier: Ledger) -> Bool {
+  @ring == earlier.ring and @oldest == earlier.oldest and @committed.size >= earlier.committed.size
+}
+
 // How many numbers have been given out since this one, counting itself.
 pub fn Ledger.age(self, stamp: Stamp) -> Int { @ring.distance(stamp, @next()) }
 
@@ -74,7 +83,7 @@ pub fn Ledger.is_rolled_back(self, stamp: Stamp) -> Bool {
 // The oldest number whose outcome may still change.
 pub fn Ledger.first_unfinished(self) -> Stamp {
   claim @spans(result)
-  claim every stamp in @running { @position(result) <= @position(stamp) }
+  claim every stamp in @running { @is_in_order(result, stamp) }
 
   @running.min_by(stamp => @position(stamp)) else @next()
 }
@@ -119,7 +128,7 @@ pub fn Ledger.finish(edit self, stamp: Stamp, commits: Bool) {
 // Forgets the outcomes of the numbers before `first_kept`, so that they can be used again.
 pub fn Ledger.trim(edit self, first_kept: Stamp) {
   require @spans(first_kept)
-  require every stamp in @running { @position(first_kept) <= @position(stamp) }
+  proved require every stamp in @running { @is_in_order(first_kept, stamp) }
   claim @ring == old @ring and @oldest == first_kept and @running == old @running
   claim @next() == (old self).next()
   claim @committed == (old @committed)[(old self).position(first_kept)..]

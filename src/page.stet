@@ -11,10 +11,30 @@ pub type Page {
   pub readonly oldest: Stamp? = none,
 }
 
+// Whether the ledger has the outcome of every stamp on the page, and none is older than `oldest`.
+pub spec fn Page.is_tracked(self, ledger: Ledger) -> Bool { is_bound(@oldest, @slots, ledger) }
+
+pub spec fn are_known(slots: [Version?], ledger: Ledger) -> Bool {
+  every slot in slots {
+    if slot is some(version) { version.is_known(ledger) }
+  }
+}
+
+spec fn is_bound(oldest: Stamp?, slots: [Version?], ledger: Ledger) -> Bool {
+  (if oldest is some(stamp) { ledger.holds(stamp) })
+    and are_known(slots, ledger)
+    and every slot in slots {
+      if slot is some(version) { version.is_no_older_than(oldest, ledger) }
+    }
+}
+
 pub fn Page.new() -> Page { Page {} }
 
-pub fn Page.restore(take slots: List<Version?>, ring: Ring) -> Page {
-  oldest = oldest_stamp(slots, ring)
+pub fn Page.restore(take slots: List<Version?>, ledger: Ledger) -> Page {
+  proved require are_known(slots, ledger)
+  claim result.is_tracked(ledger)
+
+  oldest = oldest_stamp(slots, ledger)
   Page { slots, oldest }
 }
 
@@ -24,20 +44,25 @@ pub fn Page.free_slot(self, slot_count: Int) -> Int? {
     else if @slots.size < slot_count { @slots.size } else { none }
 }
 
-pub fn Page.insert(edit self, slot: Int, key: Str, value: Str, creator: Stamp, ring: Ring) {
+pub fn Page.insert(edit self, slot: Int, key: Str, value: Str, creator: Stamp, ledger: Ledger) {
   require slot == @slots.size or @slots.get(slot) is some(none)
+  proved require @is_tracked(ledger) and ledger.holds(creator)
+  claim @is_tracked(ledger)
 
   version = Version { key, value, creator: :stamped(creator) }
   if slot == @slots.size { @slots.push(version) } else { @slots[slot] = version }
-  @oldest = oldest_with(@oldest, creator, ring)
+  @oldest = oldest_with(@oldest, creator, ledger.ring)
 }
 
 // If this replaces the stamp of a deleter that was rolled back, `oldest` may be left older than it
 // need be. That's safe, and the page's next freeze corrects it.
-pub fn Page.mark_deleted(edit self, slot: Int, deleter: Stamp, ring: Ring) {
+pub fn Page.mark_deleted(edit self, slot: Int, deleter: Stamp, ledger: Ledger) {
+  proved require @is_tracked(ledger) and ledger.holds(deleter)
+  claim @is_tracked(ledger)
+
   edit version = @slots[slot] else panic("only a version that exists is deleted")
   version.deleter = deleter
-  @oldest = oldest_with(@oldest, deleter, ring)
+  @oldest = oldest_with(@oldest, deleter, ledger.ring)
 }
 
 // What freezing did: how many versions it froze, and the key of each dead one that it removed.
@@ -45,6 +70,9 @@ pub data Sweep { frozen: Int = 0, removed: List<Text> = [] }
 
 // Rids the page of every stamp from before the horizon.
 pub fn Page.freeze(edit self, horizon: Stamp, ledger: Ledger, edit sweep: Sweep) {
+  proved require @is_tracked(ledger)
+  claim @is_tracked(ledger)
+
   for edit slot in @slots {
     edit version = slot else continue
     if version.is_dead(horizon, ledger) {
@@ -55,12 +83,18 @@ pub fn Page.freeze(edit self, horizon: Stamp, ledger: Ledger, edit sweep: Sweep)
     }
   }
 
-  @oldest = oldest_stamp(@slots, ledger.ring)
+  @oldest = oldest_stamp(@slots, ledger)
 }
 
-fn oldest_stamp(slots: [Version?], ring: Ring) -> Stamp? {
+fn oldest_stamp(slots: [Version?], ledger: Ledger) -> Stamp? {
+  proved require are_known(slots, ledger)
+  claim is_bound(result, slots, ledger)
+
+  ring = ledger.ring
   var oldest: Stamp? = none
-  for slot in slots {
+  for at, slot in slots {
+    invariant is_bound(oldest, slots[..at], ledger)
+
     version = slot else continue
     if version.creator is :stamped(creator) { oldest = oldest_with(oldest, creator, ring) }
     if version.deleter is some(deleter) { oldest = oldest_with(oldest, deleter, ring) }

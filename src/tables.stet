@@ -2,7 +2,7 @@
 import sorted { SortedSet }
 import ./ledger { Ledger }
 import ./page { Page, Sweep }
-import ./ring { Ring, Stamp }
+import ./ring { Stamp }
 import ./transaction { Transaction }
 import ./version { Version }
 
@@ -19,6 +19,10 @@ pub type Table {
   pub readonly unsaved_pages: Set<Int> = Set(),
 }
 
+pub spec fn Table.is_tracked(self, ledger: Ledger) -> Bool {
+  every page in @pages { page.is_tracked(ledger) }
+}
+
 pub fn Table.new(name: Str, page_rows: PageRows) -> Table { Table { name, page_rows } }
 
 // The table after a restart. No snapshot is open, and every later one sees at least what's
@@ -29,6 +33,8 @@ pub fn Table.restore(
   take pages: List<Page>,
   ledger: Ledger,
 ) -> Table {
+  claim result.pages == old pages
+
   reader = Transaction.begin(ledger)
   var index = Map<Text, List<Place>>(), pages_with_room = SortedSet<Int>()
   for number, page in pages {
@@ -82,7 +88,10 @@ pub fn Table.scan(self, reader: Transaction, ledger: Ledger) -> List<(Text, Text
 }
 
 // Adds a version on the first page that has room.
-pub fn Table.insert(edit self, key: Str, value: Str, creator: Stamp, ring: Ring) {
+pub fn Table.insert(edit self, key: Str, value: Str, creator: Stamp, ledger: Ledger) {
+  proved require @is_tracked(ledger) and ledger.holds(creator)
+  claim @is_tracked(ledger)
+
   if @pages_with_room.is_empty() {
     _ = @pages_with_room.add(@pages.size)
     @pages.push(Page())
@@ -91,19 +100,25 @@ pub fn Table.insert(edit self, key: Str, value: Str, creator: Stamp, ring: Ring)
   number: Int = @pages_with_room.first() else panic("a page was just added")
   edit page = @pages[number]
   slot = page.free_slot(@page_rows) else panic("the page is listed as having room")
-  page.insert(slot, key, value, creator, ring)
+  page.insert(slot, key, value, creator, ledger)
   if page.free_slot(@page_rows) is none { _ = @pages_with_room.remove(number) }
   @index.get_or_insert(key, []).push(Place { page: number, slot })
   _ = @unsaved_pages.add(number)
 }
 
-pub fn Table.mark_deleted(edit self, place: Place, deleter: Stamp, ring: Ring) {
-  @pages[place.page].mark_deleted(place.slot, deleter, ring)
+pub fn Table.mark_deleted(edit self, place: Place, deleter: Stamp, ledger: Ledger) {
+  proved require @is_tracked(ledger) and ledger.holds(deleter)
+  claim @is_tracked(ledger)
+
+  @pages[place.page].mark_deleted(place.slot, deleter, ledger)
   _ = @unsaved_pages.add(place.page)
 }
 
 // Freezes the pages with these numbers.
 pub fn Table.freeze(edit self, numbers: [Int], horizon: Stamp, ledger: Ledger) -> Sweep {
+  proved require @is_tracked(ledger)
+  claim @is_tracked(ledger)
+
   var sweep = Sweep {}
   for number in numbers {
     @pages[number].freeze(horizon, ledger, edit sweep)

@@ -12,7 +12,17 @@ pub type Transaction {
   pub number: Stamp? = none,
 }
 
+// Whether its bounds and its number are all among the numbers that the ledger can compare.
+pub spec fn Transaction.is_known(self, ledger: Ledger) -> Bool {
+  ledger.spans(@floor)
+    and ledger.spans(@ceiling)
+    and ledger.is_in_order(@floor, @ceiling)
+    and (if @number is some(stamp) { ledger.holds(stamp) and ledger.is_in_order(@ceiling, stamp) })
+}
+
 pub fn Transaction.begin(ledger: Ledger) -> Transaction {
+  claim result.is_known(ledger)
+
   // It sees exactly the transactions that have committed, wherever the counter stands.
   claim every stamp: Stamp {
     if ledger.holds(stamp) { result.sees(stamp, ledger) == ledger.is_committed(stamp) }

@@ -8,6 +8,18 @@ pub type Creator = frozen | stamped(Stamp)
 
 pub data Version { key: Text, value: Text, creator: Creator, deleter: Stamp? = none }
 
+// Whether the ledger has the outcome of each of this version's stamps.
+pub spec fn Version.is_known(self, ledger: Ledger) -> Bool {
+  (if @creator is :stamped(stamp) { ledger.holds(stamp) })
+    and (if @deleter is some(stamp) { ledger.holds(stamp) })
+}
+
+// Whether none of its stamps is older than `oldest`. If that's none, it mustn't have any.
+pub spec fn Version.is_no_older_than(self, oldest: Stamp?, ledger: Ledger) -> Bool {
+  (if @creator is :stamped(stamp) { oldest is some(first) and ledger.is_in_order(first, stamp) })
+    and (if @deleter is some(stamp) { oldest is some(first) and ledger.is_in_order(first, stamp) })
+}
+
 pub fn Version.is_creation_seen(self, reader: Transaction, ledger: Ledger) -> Bool {
   match @creator {
     :frozen => true
