@@ -5,6 +5,7 @@ import ./ledger { Ledger }
 import ./ring { Ring, Stamp }
 import ./tables { PageRows, Table }
 import ./transaction { Transaction }
+import ./version { Version }
 
 pub type Refusal =
   | no_such_table
@@ -145,9 +146,62 @@ fn Engine.oldest_needed(self) -> Stamp {
   oldest
 }
 
+data SlotId { table: Int, page: Int, slot: Int }
+
+spec fn Engine.slot(self, id: SlotId) -> Version? {
+  table = try @tables.get(id.table)
+  page = try table.pages.get(id.page)
+  try page.slots.get(id.slot)
+}
+
+// The key and value that a scan by `reader` finds in a slot.
+spec fn seen_row(slot: Version?, reader: Transaction, ledger: Ledger) -> (Text, Text)? {
+  version = try slot
+  if version.is_known(ledger) and version.is_visible(reader, ledger) {
+    (version.key, version.value)
+  } else {
+    none
+  }
+}
+
+// The key and value in a slot, if they've been committed and their deletion hasn't.
+spec fn committed_row(slot: Version?, ledger: Ledger) -> (Text, Text)? {
+  version = try slot
+  if not version.is_known(ledger) { return none }
+  if version.creator is :stamped(creator) and not ledger.is_committed(creator) { return none }
+  if version.deleter is some(deleter) and ledger.is_committed(deleter) { return none }
+  (version.key, version.value)
+}
+
 // Freezes these pages up to the horizon, and then trims the outcomes that nothing needs any more.
 // Any choice of pages is safe. A poor one just frees fewer numbers.
 pub fn Engine.freeze(edit self, pages: [PageId]) -> Freeze {
+  // A row is frozen only when every open snapshot sees its creation.
+  claim every id: SlotId {
+    if (old self).slot(id) is some(was)
+        and was.creator is :stamped(creator)
+        and @slot(id) is some(now)
+        and now.creator is :frozen {
+      (old @ledger).is_committed(creator)
+        and every _, reader in @sessions { reader.sees(creator, old @ledger) }
+    }
+  }
+
+  // No open session can tell that it happened.
+  claim identical(@sessions, old @sessions)
+  claim every id: SlotId {
+    every _, reader in @sessions {
+      seen_row(@slot(id), reader, @ledger) == seen_row((old self).slot(id), reader, old @ledger)
+    }
+  }
+
+  // No committed row goes, and no other row comes. That holds for each slot by itself, and with the
+  // outcomes from before the trim too, which are what a kill would leave with it.
+  claim every id: SlotId {
+    committed_row(@slot(id), @ledger) == committed_row((old self).slot(id), old @ledger)
+      and committed_row(@slot(id), old @ledger) == committed_row((old self).slot(id), old @ledger)
+  }
+
   horizon = @horizon()
   var done = Freeze { pages: pages.size }
   for number, edit table in @tables {

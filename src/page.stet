@@ -4,7 +4,7 @@
 // without the others.
 import ./ledger { Ledger }
 import ./ring { Ring, Stamp }
-import ./version { Version }
+import ./version { Version, is_frozen_form }
 
 pub type Page {
   pub readonly slots: List<Version?> = [],  // The list grows as slots are first used.
@@ -68,10 +68,16 @@ pub fn Page.mark_deleted(edit self, slot: Int, deleter: Stamp, ledger: Ledger) {
 // What freezing did: how many versions it froze, and the key of each dead one that it removed.
 pub data Sweep { frozen: Int = 0, removed: List<Text> = [] }
 
+pub spec fn Page.is_frozen_form_of(self, was: Page, horizon: Stamp, ledger: Ledger) -> Bool {
+  @slots.size == was.slots.size
+    and every at in 0..@slots.size { is_frozen_form(@slots[at], was.slots[at], horizon, ledger) }
+}
+
 // Rids the page of every stamp from before the horizon.
 pub fn Page.freeze(edit self, horizon: Stamp, ledger: Ledger, edit sweep: Sweep) {
   proved require @is_tracked(ledger)
   claim @is_tracked(ledger)
+  claim @is_frozen_form_of(old self, horizon, ledger)
 
   for edit slot in @slots {
     edit version = slot else continue

@@ -114,10 +114,17 @@ pub fn Table.mark_deleted(edit self, place: Place, deleter: Stamp, ledger: Ledge
   _ = @unsaved_pages.add(place.page)
 }
 
+pub spec fn Table.is_frozen_form_of(self, was: Table, horizon: Stamp, ledger: Ledger) -> Bool {
+  @name == was.name
+    and @pages.size == was.pages.size
+    and every at in 0..@pages.size { @pages[at].is_frozen_form_of(was.pages[at], horizon, ledger) }
+}
+
 // Freezes the pages with these numbers.
 pub fn Table.freeze(edit self, numbers: [Int], horizon: Stamp, ledger: Ledger) -> Sweep {
   proved require @is_tracked(ledger)
   claim @is_tracked(ledger)
+  claim @is_frozen_form_of(old self, horizon, ledger)
 
   var sweep = Sweep {}
   for number in numbers {

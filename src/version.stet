@@ -67,3 +67,29 @@ pub fn Version.freeze(edit self, horizon: Stamp, ring: Ring) -> Bool {
   if freezes { @creator = :frozen }
   freezes
 }
+
+// All that freezing may do to a slot: empty it of a dead version, or take off a stamp from before
+// the horizon whose outcome that preserves.
+pub spec fn is_frozen_form(now: Version?, was: Version?, horizon: Stamp, ledger: Ledger) -> Bool {
+  before = was else return now is none
+  after = now
+    else return (before.creator is :stamped(creator)
+        and is_settled(creator, false, horizon, ledger))
+      or (before.deleter is some(deleter) and is_settled(deleter, true, horizon, ledger))
+
+  keeps_creator = after.creator == before.creator
+    or (after.creator is :frozen
+      and before.creator is :stamped(creator)
+      and is_settled(creator, true, horizon, ledger))
+  keeps_deleter = after.deleter == before.deleter
+    or (after.deleter is none
+      and before.deleter is some(deleter)
+      and is_settled(deleter, false, horizon, ledger))
+  after.key == before.key and after.value == before.value and keeps_creator and keeps_deleter
+}
+
+spec fn is_settled(stamp: Stamp, committed: Bool, horizon: Stamp, ledger: Ledger) -> Bool {
+  ledger.holds(stamp)
+    and ledger.ring.precedes(stamp, horizon)
+    and ledger.is_committed(stamp) == committed
+}
