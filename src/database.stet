@@ -61,6 +61,7 @@ pub fn open(path: Path) -> Database {
   // cut could bring back an unfrozen page after its outcomes had been trimmed.
   folder.sync("pages")
   folder.sync()
+  _ = file_changes.remove_temps("{path}/pages")
 
   catalog = read_file<Catalog>(folder, "catalog")
   outcomes = read_file<Outcomes>(folder, "outcomes")
@@ -68,8 +69,9 @@ pub fn open(path: Path) -> Database {
   Database { engine, folder, lock: held, catalog, outcomes }
 }
 
+// It waits a little, since a run that was just killed keeps its lock until it's quite gone.
 fn lock(folder: io.Folder) -> io.Lock {
-  folder.lock(wait: 0s) catch io.Error { reason: :busy, .. } { fail Problem.in_use }
+  folder.lock(wait: 5s) catch io.Error { reason: :busy, .. } { fail Problem.in_use }
 }
 
 fn page_name(table: Int, page: Int) -> Text { "{table}.{page}" }
@@ -156,7 +158,7 @@ fn Database.save_pages(edit self) {
       for number in table.unsaved_pages {
         name = page_name(table_number, number)
         file = formats.encode("pages/{name}", SavedPage { slots: table.pages[number].slots })
-        batch.stage(pages, name, file_changes.SaveOptions {}, add => add(file))
+        batch.stage(pages, name, file_changes.SaveOptions { mode: 0o666 }, add => add(file))
       }
     }
   })

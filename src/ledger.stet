@@ -116,6 +116,7 @@ pub fn Ledger.assign(edit self) -> Stamp? {
 }
 
 // Records that a running transaction has committed, or has been rolled back.
+// allow(slow-guard): it goes through the running transactions anyway.
 pub fn Ledger.finish(edit self, stamp: Stamp, commits: Bool) {
   require @holds(stamp), @running.has(stamp)
   claim @ring == old @ring and @oldest == old @oldest and @committed.size == old @committed.size

@@ -1,7 +1,7 @@
 // These tests run the real main on a simulated machine.
 import server/scenarios {
   CommandResult, becomes_true, check_all_or_nothing, check_concurrent, power_loss, run_command,
-  start_command, write_file,
+  start_command, wait, write_file,
 }
 
 // Runs a scene on a new database, with a 4-bit counter, two rows to a page and the table t.
@@ -151,6 +151,17 @@ test "a line is answered as it arrives, and a second run is kept out" with scena
     expect becomes_true(1s, () => first.stdout() == "put a, committed as 0\n")
     expect run_command("run db")
       == CommandResult { exit_code: 3, stderr: "wrapdb: the database is in use by another run\n" }
+  })
+}
+
+test "a run waits for one that's about to end" with scenarios {
+  with_database(() => {
+    first = start_command("run db")
+    wait(1s)
+    second = start_command("run db", piped_input: "get t a".bytes)
+    wait(1s)
+    first.signal(:kill)
+    expect second.wait_for_exit(1s) == 0 and second.stdout() == "no row a\n"
   })
 }
 

@@ -26,6 +26,10 @@ def rows_with(value):
     return "".join(f"4 rows in {table}\n{rows}  old = kept\n" for table in TABLES)
 
 
+def temporary_files():
+    return [name for name in os.listdir("db/pages") if name.startswith(".")]
+
+
 subprocess.run([PROGRAM, "init", "db", "--bits", "4", "--page-rows", "2"], check=True)
 run("".join(f"create {table}\nput {table} old kept\n" for table in TABLES) + set_all(0))
 
@@ -48,3 +52,15 @@ for _ in range(40):
     assert run("scan t\nscan u") == rows_with(current)
 
 assert run("burn 40\nscan t\nscan u") == "burned 40\n" + rows_with(current)
+
+# A kill in the middle of a large save leaves temporary files, which the next run removes.
+with open("script", "w") as script:
+    script.write("w: begin\n")
+    script.writelines(f"w: put t key{number} lost\n" for number in range(50_000))
+process = subprocess.Popen([PROGRAM, "run", "db", "script"], stdout=subprocess.DEVNULL)
+while process.poll() is None and len(temporary_files()) < 2:
+    pass
+process.kill()
+process.wait()
+assert run("scan t\nscan u") == rows_with(current)
+assert temporary_files() == []
