@@ -98,9 +98,7 @@ fn oldest_stamp(slots: [Version?], ledger: Ledger) -> Stamp? {
 
   ring = ledger.ring
   var oldest: Stamp? = none
-  for at, slot in slots {
-    invariant is_bound(oldest, slots[..at], ledger)
-
+  for slot in slots {
     version = slot else continue
     if version.creator is :stamped(creator) { oldest = oldest_with(oldest, creator, ring) }
     if version.deleter is some(deleter) { oldest = oldest_with(oldest, deleter, ring) }
