@@ -20,3 +20,27 @@ SPEC.md is a short brief. These are the choices that its owner is likeliest to w
 5. An outcome is trimmed only when no page and no open session needs it.
 6. With automatic freezing on, a writer runs out of numbers only while an open session prevents
    freezing, and the report names that session.
+
+## Other rules that a user would notice
+- A snapshot is taken at `begin`. A transaction gets its number at its first write, so readers use
+  none, though their snapshots hold freezing back.
+- At most half the counter, less one, is in use at once. With no headroom, reads, freezes and writers
+  that already have a number go on.
+- Automatic freezing runs before a write, once a quarter of the counter is in use. It prints nothing,
+  and skips pages whose stamps are all within the last eighth.
+- Freezing a page also removes the versions on it that nobody can see. Their slots are used again,
+  and a table never loses pages.
+- A page's oldest stamp may be that of a rolled back delete which was since written over, until the
+  page is next frozen or loaded.
+- `status` names a session as soon as its snapshot is behind the counter, however much headroom is
+  left. If several need the same oldest number, it names them all.
+- Any refusal in a session rolls back its whole transaction. Its later statements are refused, up to
+  its `commit` or `rollback`.
+- Deleting a row that the transaction can't see isn't a write, and is never refused as a conflict.
+- `create` isn't part of a transaction. Open sessions see the new table at once, and it's empty.
+- Sessions that are open when a script ends are rolled back. A line that can't be parsed ends the
+  script, and what had committed is kept.
+- A reply is printed only once its work is durable. Statements that arrive together share a save, so
+  after a kill or a disk error, commits that weren't reported may have been kept, in order.
+- One run has a database at a time. Another waits five seconds for it, and then fails.
+- Names and keys are single words, and a value can't be empty. Scans sort keys by their bytes.
