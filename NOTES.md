@@ -34,12 +34,12 @@ SPEC.md is a short brief. These are the choices that its owner is likeliest to w
   page is next frozen or loaded.
 - `status` names a session as soon as its snapshot is behind the counter, however much headroom is
   left. If several need the same oldest number, it names them all.
-- Any refusal in a session rolls back its whole transaction. Its later statements are refused, up to
-  its `commit` or `rollback`.
+- Any refusal in a session rolls back its whole transaction. Its later statements are refused, even
+  a `begin`, up to its `commit` or `rollback`.
 - Deleting a row that the transaction can't see isn't a write, and is never refused as a conflict.
 - `create` isn't part of a transaction. Open sessions see the new table at once, and it's empty.
-- Sessions that are open when a script ends are rolled back. A line that can't be parsed ends the
-  script, and what had committed is kept.
+- Sessions that are open when a script ends are rolled back, in order of name. A line that can't be
+  parsed ends the script, and what had committed is kept.
 - A reply is printed only once its work is durable. Statements that arrive together share a save, so
   after a kill or a disk error, commits that weren't reported may have been kept, in order.
 - One run has a database at a time. Another waits five seconds for it, and then fails.

@@ -83,6 +83,100 @@ test "a refusal undoes its whole transaction, and the rest of it is refused" wit
   with_database(() => check(transcript, exit_code: 1))
 }
 
+test "only a commit or a rollback ends a transaction that was refused" with scenarios {
+  (ending, reply) =
+    each(("commit", "refused: the transaction was rolled back"), ("rollback", "rolled back"))
+  transcript = """
+    > ann: begin
+    ann: began
+    > ann: put t a 1
+    ann: put a
+    > ann: begin
+    ann: refused: a transaction is open already; rolled back
+    > ann: {each("begin", "get t a", "scan t", "put t b 1", "delete t a")}
+    ann: refused: the transaction was rolled back
+    > ann: begin
+    ann: refused: the transaction was rolled back
+    > bob: begin
+    bob: began
+    > bob: commit
+    bob: committed, with nothing written
+    > ann: {ending}
+    ann: {reply}
+    > ann: begin
+    ann: began
+    > ann: scan t
+    ann: 0 rows in t
+    > ann: commit
+    ann: committed, with nothing written
+    """
+  with_database(() => check(transcript, exit_code: 1))
+}
+
+test "a statement that names the wrong table is refused" with scenarios {
+  transcript = """
+    > put t a 1
+    put a, committed as 0
+    > create t
+    refused: the table exists
+    > {each("get u a", "scan u", "put u a 1", "delete u a", "pages u")}
+    refused: no such table
+    > ann: begin
+    ann: began
+    > ann: delete t a
+    ann: deleted a
+    > ann: get u a
+    ann: refused: no such table; rolled back
+    > put t a 2
+    put a, committed as 2
+    """
+  with_database(() => check(transcript, exit_code: 1))
+}
+
+test "sessions that a script leaves open are rolled back in order of name" with scenarios {
+  with_database(() => {
+    check("""
+      > bob: begin
+      bob: began
+      > cat: begin
+      cat: began
+      > ann: begin
+      ann: began
+      > cat: put t a 1
+      cat: put a
+      ann: rolled back, since the script ended
+      bob: rolled back, since the script ended
+      cat: rolled back, since the script ended
+      """)
+    check("> scan t\n0 rows in t")
+  })
+}
+
+test "a later run uses the slots that a freeze emptied" with scenarios {
+  with_database(() => {
+    script = "put t a 1\nput t b 1\nput t c 1\nput t d 1\ndelete t a\ndelete t d\nfreeze"
+    expect run_command("run db", input: script).exit_code == 0
+    check("""
+      > put t e 1
+      put e, committed as 6
+      > put t f 1
+      put f, committed as 7
+      > put t g 1
+      put g, committed as 8
+      > pages t
+      3 pages in t
+        page 0: oldest stamp 6 (age 3)
+          e = 1  [created by 6]
+          b = 1  [frozen]
+        page 1: oldest stamp 7 (age 2)
+          c = 1  [frozen]
+          f = 1  [created by 7]
+        page 2: oldest stamp 8 (age 1)
+          g = 1  [created by 8]
+      """)
+  })
+}
+
 test "an open session stops writers in time, and is named" with scenarios {
   transcript = """
     > ann: begin
@@ -140,6 +234,8 @@ test "a mistake in the script stops it, and keeps what had committed" with scena
       stderr: "wrapdb: line 3: unknown statement, or the wrong number of words for it\n",
     }
 
+    expect run_command("run db", input: "ann: begin\nann: put t a 3\noops\nann: commit\n").stdout
+      == "ann: began\nann: put a\nann: rolled back, since the script ended\n"
     check("> get t a\na = 1")
   })
 }
