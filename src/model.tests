@@ -13,6 +13,9 @@ type Session {
 
 pub type Model {
   counter_size: Int,
+  // The oldest number that the script's freezes have left in use. With automatic freezing it's
+  // none, since writers then have all the headroom that a freeze could give them.
+  first_kept: Int?,
   rows: Map<Row, Text> = Map(),
   next: Int = 0,
   sessions: Map<Text, Session> = Map(),
@@ -22,7 +25,9 @@ pub type Refused { reason: Text }
 
 pub fn Refused.text(self) -> Text { "refused: {@reason}" }
 
-pub fn Model.new(counter_size: Int) -> Model { Model { counter_size } }
+pub fn Model.new(counter_size: Int, freezes_automatically: Bool) -> Model {
+  Model { counter_size, first_kept: if freezes_automatically { none } else { 0 } }
+}
 
 pub fn Model.is_open(self, name: Str) -> Bool { @sessions.has(name) }
 
@@ -60,14 +65,8 @@ pub fn Model.write(edit self, name: Str, row: Row, value: Text?) {
   }
 
   if @sessions[name].number is none {
-    if @best_headroom() == 0 {
-      fail Refused {
-        reason: "out of transaction numbers, and freezing is blocked by {@blockers()}",
-      }
-    }
-
-    @sessions[name].number = @next
-    @next += 1
+    number = @take_number()
+    @sessions[name].number = number
   }
 
   edit session = @sessions[name]
@@ -75,12 +74,41 @@ pub fn Model.write(edit self, name: Str, row: Row, value: Text?) {
   if value is some(text) { session.rows[row] = text } else { _ = session.rows.swap_remove(row) }
 }
 
+pub fn Model.take_number(edit self) -> Int {
+  if @best_headroom() == 0 {
+    fail Refused { reason: "out of transaction numbers, and freezing is blocked by {@blockers()}" }
+  }
+
+  if @headroom() == 0 {
+    fail Refused { reason: "out of transaction numbers until the next freeze" }
+  }
+
+  @next += 1
+  @next - 1
+}
+
+// Freezes the oldest pages, given the age of each one's oldest stamp. Returns how many it froze,
+// and how many outcomes that freed, unless automatic freezing may have freed some already.
+pub fn Model.freeze(edit self, page_ages: [Int], max_pages: Int?) -> (Int, Int?) {
+  horizon = @oldest_in_question()
+  freezable = page_ages.map(age => @next - age).filter(number => number < horizon).sorted()
+  count = min(freezable.size, max_pages else freezable.size)
+  was_kept = @first_kept else return (count, none)
+  first_kept = freezable.get(count) else horizon
+  @first_kept = first_kept
+  (count, first_kept - was_kept)
+}
+
 fn Model.oldest_in_question(self) -> Int {
   @sessions.values().map(session => session.first_unseen).min() else @next
 }
 
-// How many more numbers can be given out before one would be half the counter from another.
-pub fn Model.best_headroom(self) -> Int { @oldest_in_question() + @counter_size / 2 - 1 - @next }
+// How many more numbers can be given out before one would be half the counter from `oldest`.
+fn Model.headroom_from(self, oldest: Int) -> Int { oldest + @counter_size / 2 - 1 - @next }
+
+pub fn Model.best_headroom(self) -> Int { @headroom_from(@oldest_in_question()) }
+
+pub fn Model.headroom(self) -> Int { @headroom_from(@first_kept else @oldest_in_question()) }
 
 pub fn Model.blockers(self) -> Text {
   oldest = @oldest_in_question()

@@ -77,11 +77,43 @@ fn Trial.write(edit self, chosen: Str) {
   expect reply == "{prefix}{expected}"
 }
 
+fn Trial.burn(edit self) {
+  count = @rng.below(4)
+  reply = @send("burn {count}")
+  for burned in 0..count {
+    _ = @model.take_number() catch refused {
+      expect reply == "burned {burned} of {count}, then {refused.text()}"
+      return
+    }
+  }
+
+  expect reply == "burned {count}"
+}
+
+// The age of each unfrozen page's oldest stamp, as the reports give it.
+fn Trial.page_ages(edit self) -> List<Int> {
+  var ages = List<Int>()
+  for table in table_names {
+    for line in @send("pages {table}").lines() {
+      age = line.cut_text(" (age ").1 else continue
+      ages.push(age.trim_suffix(")").to_int() else panic("an age is a number"))
+    }
+  }
+
+  ages
+}
+
 fn Trial.freeze(edit self) {
-  if @rng.below(2) == 0 {
-    expect @send("freeze {@rng.below(3)}").starts_with("froze ")
-  } else {
-    expect @send("freeze").ends_with("headroom {@model.best_headroom()}")
+  max_pages = if @rng.below(2) == 0 { some(@rng.below(3)) } else { none }
+  (pages, trimmed) = @model.freeze(@page_ages(), max_pages)
+  reply = @send(if max_pages is some(limit) { "freeze {limit}" } else { "freeze" })
+
+  expect reply.starts_with("froze {pages.with_noun("page", "pages")}: ")
+  if max_pages is none { expect reply.ends_with("headroom {@model.best_headroom()}") }
+  if trimmed is some(count) {
+    expect reply.ends_with(
+      ", {count.with_noun("outcome", "outcomes")} trimmed, headroom {@model.headroom()}"
+    )
   }
 }
 
@@ -102,6 +134,10 @@ fn Trial.check_reads(edit self, name: Str) {
 
 fn Trial.check_everything(edit self) {
   status = @send("status")
+  if not @runner.freezes_automatically {
+    expect status.starts_with("headroom: {@model.headroom()} of ")
+  }
+
   expect status.lines()[0].ends_with("or {@model.best_headroom()} after a freeze")
   expect status.lines()[1].cut_text(", at ").0 == "blocked by: {@model.blockers()}"
 
@@ -118,17 +154,31 @@ fn Trial.check_everything(edit self) {
 fn restart(take trial: Trial) -> Trial {
   Trial { runner, model, rng, refusals } = take trial
   var stopping = runner, restarted_model = model
+  freezes_automatically = stopping.freezes_automatically
   _ = stopping.settle()
   _ = take stopping
   restarted_model.restart()
-  Trial { runner: Runner(database.open("db"), true), model: restarted_model, rng, refusals }
+  restarted = Runner(database.open("db"), freezes_automatically)
+  Trial { runner: restarted, model: restarted_model, rng, refusals }
 }
 
 // A session begins or ends once in about `patience` steps.
-fn run_trial(seed: Int, bits: Bits, page_rows: PageRows, patience: Int, steps: Int) -> Trial {
+fn run_trial(
+  seed: Int,
+  bits: Bits,
+  page_rows: PageRows,
+  freezes_automatically: Bool,
+  patience: Int,
+  steps: Int,
+) -> Trial {
   database.create("db", bits, page_rows)
-  runner = Runner(database.open("db"), true)
-  var trial = Trial { runner, model: Model(1 << bits), rng: random.new(seed) }
+  runner = Runner(database.open("db"), freezes_automatically)
+  var trial = Trial {
+    runner,
+    model: Model(1 << bits, freezes_automatically),
+    rng: random.new(seed),
+  }
+
   for table in table_names { _ = trial.send("create {table}") }
 
   for _ in 0..steps {
@@ -136,6 +186,7 @@ fn run_trial(seed: Int, bits: Bits, page_rows: PageRows, patience: Int, steps: I
     match trial.rng.below(100) {
       0 => trial = restart(trial)
       1..=7 => trial.freeze()
+      8..=10 => trial.burn()
       else => trial.write(trial.pick(writer_names))
     }
 
@@ -148,12 +199,21 @@ fn run_trial(seed: Int, bits: Bits, page_rows: PageRows, patience: Int, steps: I
 test "long runs agree with the model, and meet wraps and both refusals" {
   set_time_limit(120s)
   (bits, patience) = each((4, 2), (4, 8), (5, 12))
-  trial = run_trial(each(0..4), bits, each(1, 3), patience, 1000)
+  trial = run_trial(each(0..4), bits, each(1, 3), true, patience, 1000)
   expect trial.runner.database.engine.ledger.wraps() >= 3
   expect trial.refusals.size == 2
 }
 
+test "long runs that freeze by hand agree too, and meet all three refusals" {
+  set_time_limit(120s)
+  run_as_written()  // The other two tests are rerun with damaged input.
+  (bits, patience) = each((4, 2), (4, 8), (5, 12))
+  trial = run_trial(each(0..2), bits, each(1, 3), false, patience, 1000)
+  expect trial.runner.database.engine.ledger.wraps() >= 3
+  expect trial.refusals.size == 3
+}
+
 test "short runs agree with the model" (seed: u32) {
   set_time_limit(120s)
-  _ = run_trial(seed, 4, 2, 2, 60)
+  _ = run_trial(seed, 4, 2, each(true, false), 2, 60)
 }
