@@ -83,6 +83,20 @@ fn read_file<T: Bytes<Anywhere> + Owned>(folder: io.Folder, name: Str) -> T {
 // Pages beyond the catalog's count are from a run that was killed before it committed them. They're
 // ignored, and written over when the table next grows.
 fn read_engine(folder: io.Folder, catalog: Catalog, outcomes: Outcomes) -> Engine {
+  // What has committed is exactly what the saved outcomes say. The rest has been rolled back.
+  claim if succeeds {
+    result.ledger.oldest == outcomes.oldest
+      and result.ledger.has_just_the_commits(outcomes.committed)
+      and result.ledger.running.is_empty()
+  }
+
+  // No table or page that's in the catalog is left out.
+  claim if succeeds {
+    result.tables.size == catalog.tables.size and every at, entry in catalog.tables {
+      result.tables[at].name == entry.name and result.tables[at].pages.size == entry.page_count
+    }
+  }
+
   ring = Ring(catalog.bits)
   var ledger = Ledger.restore(ring, outcomes.oldest, outcomes.committed, outcomes.laps)
     else fail Problem.damaged("outcomes")
@@ -103,6 +117,11 @@ fn read_engine(folder: io.Folder, catalog: Catalog, outcomes: Outcomes) -> Engin
 fn read_page(folder: io.Folder, name: Str, edit ledger: Ledger) -> Page {
   claim ledger.extends(old ledger)
   claim if succeeds { result.is_tracked(ledger) }
+  claim if succeeds {
+    any read_file<SavedPage>(_, file) returned contents {
+      file == name and result.slots == contents.slots
+    }
+  }
 
   saved = read_file<SavedPage>(folder, name)
   for slot in saved.slots {

@@ -100,6 +100,13 @@ test "a page from before its outcomes were trimmed is refused" {
   expect open("db") fails Problem.damaged("pages/0.0")
 }
 
+test "outcomes that don't fit the counter are refused" {
+  _ = small_database()
+  outcomes = each(Outcomes { oldest: 16 }, Outcomes { committed: List.filled(8, true) })
+  io.save("db/outcomes", formats.encode("outcomes", outcomes))
+  expect open("db") fails Problem.damaged("outcomes")
+}
+
 test "a database is made once, and opened by one run at a time" {
   expect open("db") fails Problem.no_database
   database = small_database()

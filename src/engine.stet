@@ -41,6 +41,7 @@ pub fn Engine.restore(
   take tables: List<Table>,
 ) -> Engine {
   proved require every table in tables { table.is_tracked(ledger) }
+  claim result.ledger == old ledger and identical(result.tables, old tables)
 
   Engine { ledger, page_rows, tables }
 }

@@ -20,6 +20,15 @@ pub fn Ledger.new(ring: Ring) -> Ledger { Ledger { ring } }
 
 // The ledger after a restart, when nothing is running. Returns none if it doesn't fit the ring.
 pub fn Ledger.restore(ring: Ring, oldest: Stamp, committed: [Bool], laps: Int) -> Ledger? {
+  claim (result is not none) == (oldest < 2 * ring.half and committed.size < ring.half)
+  claim if result is some(ledger) {
+    ledger.ring == ring
+      and ledger.oldest == oldest
+      and ledger.committed == committed
+      and ledger.running.is_empty()
+      and ledger.laps == laps
+  }
+
   if not ring.has(oldest) or committed.size > ring.capacity() { return none }
   Ledger { ring, oldest, committed: copy committed, laps }
 }
@@ -29,7 +38,9 @@ pub fn Ledger.restore(ring: Ring, oldest: Stamp, committed: [Bool], laps: Int) -
 // commit, and their numbers mustn't be given out again. Returns false if no kill could explain it.
 pub fn Ledger.recover(edit self, stamp: Stamp) -> Bool {
   claim result == @holds(stamp)
+  claim result == (@ring.has(stamp) and @position(stamp) < @ring.half - 1)
   claim @extends(old self)
+  claim if result and not (old self).holds(stamp) { @is_rolled_back(stamp) }
 
   if not @ring.has(stamp) or @position(stamp) >= @ring.capacity() { return false }
   if not @holds(stamp) { @committed.grow_to(@position(stamp) + 1, false) }
@@ -60,9 +71,18 @@ pub fn Ledger.spans(self, stamp: Stamp) -> Bool {
 // Whether `a` was given out no later than `b`.
 pub spec fn Ledger.is_in_order(self, a: Stamp, b: Stamp) -> Bool { @position(a) <= @position(b) }
 
-// Whether every number that `earlier` has in use is still in use, and in the same place.
+// Whether it's `earlier` with nothing changed, and perhaps some rolled back numbers added.
 pub spec fn Ledger.extends(self, earlier: Ledger) -> Bool {
-  @ring == earlier.ring and @oldest == earlier.oldest and @committed.size >= earlier.committed.size
+  @ring == earlier.ring
+    and @oldest == earlier.oldest
+    and @running == earlier.running
+    and @has_just_the_commits(earlier.committed)
+}
+
+// Whether its outcomes begin with these, and no later number has committed.
+pub spec fn Ledger.has_just_the_commits(self, outcomes: [Bool]) -> Bool {
+  @committed.size >= outcomes.size
+    and every at in 0..@committed.size { @committed[at] == (at < outcomes.size and outcomes[at]) }
 }
 
 // How many numbers have been given out since this one, counting itself.
@@ -121,6 +141,14 @@ pub fn Ledger.finish(edit self, stamp: Stamp, commits: Bool) {
   require @holds(stamp), @running.has(stamp)
   claim @ring == old @ring and @oldest == old @oldest and @committed.size == old @committed.size
   claim @is_committed(stamp) == commits and not @running.has(stamp)
+
+  // Every other transaction is as it was.
+  claim every other: Stamp {
+    if @holds(other) and other != stamp {
+      @is_committed(other) == (old self).is_committed(other)
+        and @running.has(other) == (old @running).has(other)
+    }
+  }
 
   @committed[@position(stamp)] = commits
   @running.retain(other => other != stamp)

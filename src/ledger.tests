@@ -33,3 +33,13 @@ test "a number that's used again doesn't inherit its old outcome" {
     ledger.trim(stamp)
   }
 }
+
+test "a restart keeps the saved outcomes, and a number that's recovered was rolled back" {
+  var ledger = Ledger.restore(Ring(4), 14, [true, false, true], 0) else panic("it fits")
+  expect ledger.recover(14) and ledger.recover(2) and ledger.recover(1)
+  expect ledger.committed == [true, false, true, false, false] and ledger.is_rolled_back(2)
+
+  // The last number that there was headroom for is 4.
+  expect not ledger.recover(each(5, 13, 16)) and ledger.next() == 3
+  expect ledger.recover(4) and ledger.headroom() == 0
+}

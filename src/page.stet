@@ -33,6 +33,7 @@ pub fn Page.new() -> Page { Page {} }
 pub fn Page.restore(take slots: List<Version?>, ledger: Ledger) -> Page {
   proved require are_known(slots, ledger)
   claim result.is_tracked(ledger)
+  claim result.slots == old slots
 
   oldest = oldest_stamp(slots, ledger)
   Page { slots, oldest }

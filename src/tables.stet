@@ -33,7 +33,7 @@ pub fn Table.restore(
   take pages: List<Page>,
   ledger: Ledger,
 ) -> Table {
-  claim result.pages == old pages
+  claim result.name == name and result.pages == old pages
 
   reader = Transaction.begin(ledger)
   var index = Map<Text, List<Place>>(), pages_with_room = SortedSet<Int>()
