@@ -5,7 +5,7 @@ import ./ledger { Ledger }
 import ./ring { Ring, Stamp }
 import ./tables { PageRows, Table }
 import ./transaction { Transaction }
-import ./version { Version }
+import ./version { Version, committed_row, seen_row }
 
 pub type Refusal =
   | no_such_table
@@ -30,6 +30,49 @@ pub type Engine {
   // in the ledger. So none has been given out twice, and none seems to come from the future.
   claim every table in @tables { table.is_tracked(@ledger) }
   claim every _, transaction in @sessions { transaction.is_known(@ledger) }
+
+  // Each writer has a running number of its own, which no other snapshot will ever see.
+  claim every _, transaction in @sessions { transaction.leaves_out_running(@ledger) }
+  claim every _, transaction in @sessions {
+    if transaction.number is some(stamp) { @ledger.running.has(stamp) }
+  }
+  claim every name, transaction in @sessions {
+    every other_name, other in @sessions {
+      if name != other_name and transaction.number is some(stamp) { other.number != stamp }
+    }
+  }
+
+  // A session goes on seeing the same rows, whoever gets a number, commits or rolls back, and only
+  // a commit changes which rows are committed.
+  claim every method except [write] {
+    every name, _ in old @sessions {
+      if @sessions.has(name) { @looks_the_same_to(name, old self) }
+    }
+  }
+  claim every method except [write, finish] { @has_same_commits(old self) }
+
+data SlotId { table: Int, page: Int, slot: Int }
+
+spec fn Engine.slot(self, id: SlotId) -> Version? {
+  table = try @tables.get(id.table)
+  page = try table.pages.get(id.page)
+  try page.slots.get(id.slot)
+}
+
+// The key and value that an open session sees in a slot.
+spec fn Engine.seen_at(self, id: SlotId, session: Str) -> (Text, Text)? {
+  seen_row(@slot(id), try @sessions.get(session), @ledger)
+}
+
+spec fn Engine.committed_at(self, id: SlotId) -> (Text, Text)? { committed_row(@slot(id), @ledger) }
+
+spec fn Engine.looks_the_same_to(self, session: Str, was: Engine) -> Bool {
+  every id: SlotId { @seen_at(id, session) == was.seen_at(id, session) }
+}
+
+spec fn Engine.has_same_commits(self, was: Engine) -> Bool {
+  every id: SlotId { @committed_at(id) == was.committed_at(id) }
+}
 
 pub fn Engine.new(ring: Ring, page_rows: PageRows) -> Engine {
   Engine { ledger: Ledger(ring), page_rows }
@@ -64,12 +107,36 @@ fn Engine.transaction(self, session: Str) -> read Transaction {
 }
 
 pub fn Engine.begin(edit self, session: Str) {
+  claim fails == (old @sessions).has(session)
+  claim if succeeds {
+    @sessions.has(session) and every id: SlotId { @seen_at(id, session) == @committed_at(id) }
+  }
+
   if @sessions.has(session) { fail Refusal.already_open }
   @sessions[session] = Transaction.begin(@ledger)
 }
 
 // Commits or rolls back the session's transaction, and returns its number if it wrote anything.
 pub fn Engine.finish(edit self, session: Str, commits: Bool) -> Stamp? {
+  claim succeeds == (old @sessions).has(session)
+  claim not @sessions.has(session)
+  claim if fails or not commits { @has_same_commits(old self) }
+  claim if succeeds { result == (old @sessions)[session].number }
+  claim if succeeds and result is none { @has_same_commits(old self) }
+
+  // A commit adds the versions that the session created, takes away those that it deleted, and
+  // leaves the rest.
+  claim if succeeds and commits and result is some(stamp) {
+    every id: SlotId {
+      @slot(id) == (old self).slot(id)
+        and if @slot(id) is some(version) {
+          (if version.is_new_from(stamp) { @committed_at(id) == (version.key, version.value) })
+            and (if version.deleter == stamp { @committed_at(id) is none })
+            and (version.has_stamp(stamp) or @committed_at(id) == (old self).committed_at(id))
+        }
+    }
+  }
+
   transaction = @sessions.swap_remove(session) else fail Refusal.not_open
   if transaction.number is some(stamp) { @ledger.finish(stamp, commits) }
   transaction.number
@@ -145,33 +212,6 @@ fn Engine.oldest_needed(self) -> Stamp {
   }
 
   oldest
-}
-
-data SlotId { table: Int, page: Int, slot: Int }
-
-spec fn Engine.slot(self, id: SlotId) -> Version? {
-  table = try @tables.get(id.table)
-  page = try table.pages.get(id.page)
-  try page.slots.get(id.slot)
-}
-
-// The key and value that a scan by `reader` finds in a slot.
-spec fn seen_row(slot: Version?, reader: Transaction, ledger: Ledger) -> (Text, Text)? {
-  version = try slot
-  if version.is_known(ledger) and version.is_visible(reader, ledger) {
-    (version.key, version.value)
-  } else {
-    none
-  }
-}
-
-// The key and value in a slot, if they've been committed and their deletion hasn't.
-spec fn committed_row(slot: Version?, ledger: Ledger) -> (Text, Text)? {
-  version = try slot
-  if not version.is_known(ledger) { return none }
-  if version.creator is :stamped(creator) and not ledger.is_committed(creator) { return none }
-  if version.deleter is some(deleter) and ledger.is_committed(deleter) { return none }
-  (version.key, version.value)
 }
 
 // Freezes these pages up to the horizon, and then trims the outcomes that nothing needs any more.

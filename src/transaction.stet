@@ -20,8 +20,17 @@ pub spec fn Transaction.is_known(self, ledger: Ledger) -> Bool {
     and (if @number is some(stamp) { ledger.holds(stamp) and ledger.is_in_order(@ceiling, stamp) })
 }
 
+// Whether the snapshot leaves out every transaction that's running, so that it won't see one
+// commit.
+pub spec fn Transaction.leaves_out_running(self, ledger: Ledger) -> Bool {
+  every stamp in ledger.running {
+    ledger.is_in_order(@floor, stamp)
+      and (ledger.is_in_order(@ceiling, stamp) or @running.has(stamp))
+  }
+}
+
 pub fn Transaction.begin(ledger: Ledger) -> Transaction {
-  claim result.is_known(ledger)
+  claim result.is_known(ledger) and result.leaves_out_running(ledger) and result.number is none
 
   // It sees exactly the transactions that have committed, wherever the counter stands.
   claim every stamp: Stamp {

@@ -20,6 +20,15 @@ pub spec fn Version.is_no_older_than(self, oldest: Stamp?, ledger: Ledger) -> Bo
     and (if @deleter is some(stamp) { oldest is some(first) and ledger.is_in_order(first, stamp) })
 }
 
+pub spec fn Version.has_stamp(self, stamp: Stamp) -> Bool {
+  (@creator is :stamped(creator) and creator == stamp) or @deleter == stamp
+}
+
+// Whether this transaction created it, and nobody has deleted it.
+pub spec fn Version.is_new_from(self, stamp: Stamp) -> Bool {
+  @creator is :stamped(creator) and creator == stamp and @deleter is none
+}
+
 pub fn Version.is_creation_seen(self, reader: Transaction, ledger: Ledger) -> Bool {
   match @creator {
     :frozen => true
@@ -43,6 +52,25 @@ pub fn Version.is_rolled_back(self, ledger: Ledger) -> Bool {
 pub fn Version.conflicts_with(self, writer: Transaction, ledger: Ledger) -> Bool {
   if not @is_creation_seen(writer, ledger) { return true }
   @deleter is some(stamp) and not writer.sees(stamp, ledger) and not ledger.is_rolled_back(stamp)
+}
+
+// The key and value that a scan by `reader` finds in a slot.
+pub spec fn seen_row(slot: Version?, reader: Transaction, ledger: Ledger) -> (Text, Text)? {
+  version = try slot
+  if version.is_known(ledger) and version.is_visible(reader, ledger) {
+    (version.key, version.value)
+  } else {
+    none
+  }
+}
+
+// The key and value in a slot, if they've been committed and their deletion hasn't.
+pub spec fn committed_row(slot: Version?, ledger: Ledger) -> (Text, Text)? {
+  version = try slot
+  if not version.is_known(ledger) { return none }
+  if version.creator is :stamped(creator) and not ledger.is_committed(creator) { return none }
+  if version.deleter is some(deleter) and ledger.is_committed(deleter) { return none }
+  (version.key, version.value)
 }
 
 // Freezing works up to a *horizon*: a number before which every transaction has finished, and
