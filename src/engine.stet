@@ -3,7 +3,7 @@
 // A call that's refused changes nothing.
 import ./ledger { Ledger }
 import ./ring { Ring, Stamp }
-import ./tables { PageRows, Table }
+import ./tables { PageRows, Place, Table }
 import ./transaction { Transaction }
 import ./version { Version, committed_row, seen_row }
 
@@ -49,15 +49,11 @@ pub type Engine {
       if @sessions.has(name) { @looks_the_same_to(name, old self) }
     }
   }
-  claim every method except [write, finish] { @has_same_commits(old self) }
+  claim every method except [finish] { @has_same_commits(old self) }
 
-data SlotId { table: Int, page: Int, slot: Int }
+data SlotId { table: Int, place: Place }
 
-spec fn Engine.slot(self, id: SlotId) -> Version? {
-  table = try @tables.get(id.table)
-  page = try table.pages.get(id.page)
-  try page.slots.get(id.slot)
-}
+spec fn Engine.slot(self, id: SlotId) -> Version? { (try @tables.get(id.table)).slot(id.place) }
 
 // The key and value that an open session sees in a slot.
 spec fn Engine.seen_at(self, id: SlotId, session: Str) -> (Text, Text)? {
@@ -65,6 +61,25 @@ spec fn Engine.seen_at(self, id: SlotId, session: Str) -> (Text, Text)? {
 }
 
 spec fn Engine.committed_at(self, id: SlotId) -> (Text, Text)? { committed_row(@slot(id), @ledger) }
+
+spec fn is_version_of(key: Str, slot: Version?) -> Bool {
+  slot is some(version) and version.key == key
+}
+
+// All that a write may do to a slot: fill an empty one, or mark a version as deleted.
+spec fn is_written_form(
+  now: Version?,
+  was: Version?,
+  key: Str,
+  writer: Stamp,
+  ledger: Ledger,
+) -> Bool {
+  after = now else return false
+  before = was else return after.key == key and after.is_new_from(writer)
+  before.key == key
+    and before.is_free_to_delete(ledger)
+    and after == Version { ..before, deleter: writer }
+}
 
 spec fn Engine.looks_the_same_to(self, session: Str, was: Engine) -> Bool {
   every id: SlotId { @seen_at(id, session) == was.seen_at(id, session) }
@@ -155,6 +170,39 @@ pub fn Engine.scan(self, session: Str, table_name: Str) -> List<(Text, Text)> {
 
 // Sets the key's value, or deletes its row if `value` is none. Returns whether it had a row.
 pub fn Engine.write(edit self, session: Str, table_name: Str, key: Str, value: Str?) -> Bool {
+  claim if fails { identical(self, old self) }
+
+  // No other session can tell.
+  claim every name, _ in old @sessions {
+    @sessions.has(name) and (name == session or @looks_the_same_to(name, old self))
+  }
+
+  // Only versions of this key in this table are touched.
+  claim every id: SlotId {
+    @slot(id) == (old self).slot(id)
+      or (@tables[id.table].name == table_name
+        and is_version_of(key, @slot(id))
+        and ((old self).slot(id) is none or is_version_of(key, (old self).slot(id))))
+  }
+
+  // The writer stops seeing the row that it had, and sees the value that it put.
+  claim if succeeds and result {
+    @table_number(table_name) returns target and any place: Place {
+      seen_row((old @tables)[target].slot(place), (old @sessions)[session], old @ledger)
+          is some(row)
+        and row.0 == key
+        and seen_row(@tables[target].slot(place), @sessions[session], @ledger) is none
+    }
+  }
+
+  claim if succeeds and value is some(text) {
+    @table_number(table_name) returns target and any place: Place {
+      seen_row(@tables[target].slot(place), @sessions[session], @ledger) is some(row)
+        and row.0 == key
+        and row.1 == text
+    }
+  }
+
   writer = @transaction(session)
   number = @table_number(table_name)
   current = @tables[number].find(key, writer, @ledger)
@@ -162,15 +210,41 @@ pub fn Engine.write(edit self, session: Str, table_name: Str, key: Str, value: S
   if @tables[number].has_conflict(key, writer, @ledger) { fail Refusal.conflict }
 
   stamp = @writer_number(session)
+  spec numbered = self
+  prove identical(@tables, old @tables)
+  prove if current is some(place) {
+    @tables[number].slot(place) is some(version)
+      and version.key == key
+      and version.is_free_to_delete(@ledger)
+  }
+
   edit table = @tables[number]
   if current is some(place) { table.mark_deleted(place, stamp, @ledger) }
   if value is some(text) { table.insert(key, text, stamp, @ledger) }
+  prove every id: SlotId {
+    @slot(id) == numbered.slot(id)
+      or (id.table == number and is_written_form(@slot(id), numbered.slot(id), key, stamp, @ledger))
+  }
+
+  prove every id: SlotId { @committed_at(id) == numbered.committed_at(id) }
+  prove every name, reader in @sessions {
+    if name != session {
+      every id: SlotId {
+        seen_row(@slot(id), reader, @ledger) == seen_row(numbered.slot(id), reader, @ledger)
+      }
+    }
+  }
+
   current is not none
 }
 
 // The session's transaction number, which it's given now if it has none yet.
 pub fn Engine.writer_number(edit self, session: Str) -> Stamp {
-  claim if succeeds { @ledger.holds(result) }
+  claim if succeeds {
+    @ledger.holds(result) and @sessions.has(session) and @sessions[session].number == result
+  }
+
+  claim if fails { identical(self, old self) }
 
   edit transaction = @sessions.get(session) else fail Refusal.not_open
   if transaction.number is some(stamp) { return stamp }

@@ -28,6 +28,12 @@ spec fn is_bound(oldest: Stamp?, slots: [Version?], ledger: Ledger) -> Bool {
     }
 }
 
+pub spec fn Page.slot(self, at: Int) -> Version? { try @slots.get(at) }
+
+spec fn Page.is_same_apart_from(self, changed: Int, was: Page) -> Bool {
+  every at: Int { at == changed or @slot(at) == was.slot(at) }
+}
+
 pub fn Page.new() -> Page { Page {} }
 
 pub fn Page.restore(take slots: List<Version?>, ledger: Ledger) -> Page {
@@ -49,6 +55,8 @@ pub fn Page.insert(edit self, slot: Int, key: Str, value: Str, creator: Stamp, l
   require slot == @slots.size or @slots.get(slot) is some(none)
   proved require @is_tracked(ledger) and ledger.holds(creator)
   claim @is_tracked(ledger)
+  claim @slot(slot) == Version { key, value, creator: :stamped(creator) }
+  claim (old self).slot(slot) is none and @is_same_apart_from(slot, old self)
 
   version = Version { key, value, creator: :stamped(creator) }
   if slot == @slots.size { @slots.push(version) } else { @slots[slot] = version }
@@ -60,6 +68,8 @@ pub fn Page.insert(edit self, slot: Int, key: Str, value: Str, creator: Stamp, l
 pub fn Page.mark_deleted(edit self, slot: Int, deleter: Stamp, ledger: Ledger) {
   proved require @is_tracked(ledger) and ledger.holds(deleter)
   claim @is_tracked(ledger)
+  claim (old self).slot(slot) is some(was) and @slot(slot) == Version { ..was, deleter }
+  claim @is_same_apart_from(slot, old self)
 
   edit version = @slots[slot] else panic("only a version that exists is deleted")
   version.deleter = deleter
@@ -79,6 +89,10 @@ pub fn Page.freeze(edit self, horizon: Stamp, ledger: Ledger, edit sweep: Sweep)
   proved require @is_tracked(ledger)
   claim @is_tracked(ledger)
   claim @is_frozen_form_of(old self, horizon, ledger)
+  claim every key in old sweep.removed { sweep.removed.has(key) }
+  claim every at, slot in old @slots {
+    if slot is some(version) and @slots[at] is none { sweep.removed.has(version.key) }
+  }
 
   for edit slot in @slots {
     edit version = slot else continue

@@ -18,6 +18,26 @@ pub type Table {
   pages_with_room: SortedSet<Int> = SortedSet.new(),
   pub readonly unsaved_pages: Set<Int> = Set(),
 }
+  // The index never leads to an empty slot, or to another key's row.
+  claim every key, places in @index {
+    every place in places { is_indexed(key, place, @pages) }
+  }
+
+spec fn is_indexed(key: Str, place: Place, pages: [Page]) -> Bool {
+  slot_at(pages, place) is some(version) and version.key == key
+}
+
+spec fn is_emptied(place: Place, pages: [Page]) -> Bool { slot_at(pages, place) is none }
+
+pub spec fn slot_at(pages: [Page], place: Place) -> Version? {
+  (try pages.get(place.page)).slot(place.slot)
+}
+
+pub spec fn Table.slot(self, place: Place) -> Version? { slot_at(@pages, place) }
+
+spec fn Table.is_same_apart_from(self, changed: Place, was: Table) -> Bool {
+  @name == was.name and every place: Place { place == changed or @slot(place) == was.slot(place) }
+}
 
 pub spec fn Table.is_tracked(self, ledger: Ledger) -> Bool {
   every page in @pages { page.is_tracked(ledger) }
@@ -57,12 +77,24 @@ pub fn Table.version_at(self, place: Place) -> read Version {
 
 // The version of this key that `reader` sees.
 pub fn Table.find(self, key: Str, reader: Transaction, ledger: Ledger) -> Place? {
+  claim if result is some(place) {
+    @slot(place) is some(version) and version.key == key and version.is_visible(reader, ledger)
+  }
+
   place = try @newest_where(key, version => version.is_creation_seen(reader, ledger))
   if @version_at(place).is_deletion_seen(reader, ledger) { none } else { place }
 }
 
 // Whether a transaction that `writer` can't see has written this key.
 pub fn Table.has_conflict(self, key: Str, writer: Transaction, ledger: Ledger) -> Bool {
+  // Without one, the row that the writer would replace hasn't been deleted by anyone else.
+  claim if not result
+      and @is_tracked(ledger)
+      and (if writer.number is some(own) { ledger.running.has(own) })
+      and @find(key, writer, ledger) returns some(place) {
+    @slot(place) is some(version) and version.is_free_to_delete(ledger)
+  }
+
   @newest_where(key, version => not version.is_rolled_back(ledger)) is some(place)
     and @version_at(place).conflicts_with(writer, ledger)
 }
@@ -91,6 +123,11 @@ pub fn Table.scan(self, reader: Transaction, ledger: Ledger) -> List<(Text, Text
 pub fn Table.insert(edit self, key: Str, value: Str, creator: Stamp, ledger: Ledger) {
   proved require @is_tracked(ledger) and ledger.holds(creator)
   claim @is_tracked(ledger)
+  claim any place: Place {
+    (old self).slot(place) is none
+      and @slot(place) == Version { key, value, creator: :stamped(creator) }
+      and @is_same_apart_from(place, old self)
+  }
 
   if @pages_with_room.is_empty() {
     _ = @pages_with_room.add(@pages.size)
@@ -109,6 +146,8 @@ pub fn Table.insert(edit self, key: Str, value: Str, creator: Stamp, ledger: Led
 pub fn Table.mark_deleted(edit self, place: Place, deleter: Stamp, ledger: Ledger) {
   proved require @is_tracked(ledger) and ledger.holds(deleter)
   claim @is_tracked(ledger)
+  claim (old self).slot(place) is some(was) and @slot(place) == Version { ..was, deleter }
+  claim @is_same_apart_from(place, old self)
 
   @pages[place.page].mark_deleted(place.slot, deleter, ledger)
   _ = @unsaved_pages.add(place.page)
@@ -128,13 +167,28 @@ pub fn Table.freeze(edit self, numbers: [Int], horizon: Stamp, ledger: Ledger) -
 
   var sweep = Sweep {}
   for number in numbers {
+    invariant @is_tracked(ledger) and @is_frozen_form_of(old self, horizon, ledger)
+    invariant identical(@index, old @index)
+    invariant every key, places in @index {
+      every place in places {
+        is_indexed(key, place, @pages) or (is_emptied(place, @pages) and sweep.removed.has(key))
+      }
+    }
+
     @pages[number].freeze(horizon, ledger, edit sweep)
     _ = @unsaved_pages.add(number)
     if @pages[number].free_slot(@page_rows) is not none { _ = @pages_with_room.add(number) }
   }
 
   // Once for each key, since a busy key may have lost thousands of versions.
-  for key in Set.of(sweep.removed) {
+  keys = Set.of(sweep.removed)
+  for key in keys {
+    invariant every indexed, places in @index {
+      every place in places {
+        is_indexed(indexed, place, @pages) or (is_emptied(place, @pages) and _rest.has(indexed))
+      }
+    }
+
     edit places = @index.get(key) else continue
     places.retain(place => @pages[place.page].slots[place.slot] is not none)
     if places.is_empty() { _ = @index.swap_remove(key) }

@@ -48,6 +48,11 @@ pub fn Version.is_rolled_back(self, ledger: Ledger) -> Bool {
   @creator is :stamped(stamp) and ledger.is_rolled_back(stamp)
 }
 
+// Whether nobody has deleted it, apart from a transaction that was rolled back.
+pub spec fn Version.is_free_to_delete(self, ledger: Ledger) -> Bool {
+  if @deleter is some(stamp) { ledger.holds(stamp) and ledger.is_rolled_back(stamp) }
+}
+
 // Whether someone has changed the row, or is changing it, in a way that `writer` can't see.
 pub fn Version.conflicts_with(self, writer: Transaction, ledger: Ledger) -> Bool {
   if not @is_creation_seen(writer, ledger) { return true }
