@@ -42,6 +42,11 @@ pub type Engine {
     }
   }
 
+  // Nothing runs outside a session, so only a session can hold freezing back.
+  claim every stamp in @ledger.running {
+    any _, transaction in @sessions { transaction.number == stamp }
+  }
+
   // A session goes on seeing the same rows, whoever gets a number, commits or rolls back, and only
   // a commit changes which rows are committed.
   claim every method except [write] {
@@ -99,6 +104,7 @@ pub fn Engine.restore(
   take tables: List<Table>,
 ) -> Engine {
   proved require every table in tables { table.is_tracked(ledger) }
+  proved require ledger.running.is_empty()
   claim result.ledger == old ledger and identical(result.tables, old tables)
 
   Engine { ledger, page_rows, tables }
@@ -257,10 +263,25 @@ pub fn Engine.writer_number(edit self, session: Str) -> Stamp {
 // all open snapshots.
 pub fn Engine.horizon(self) -> Stamp {
   claim @is_safe_horizon(result)
+  claim result == @ledger.next() or any _, transaction in @sessions { transaction.floor == result }
 
   var horizon = @ledger.first_unfinished()
-  for _, transaction in @sessions { horizon = @ledger.ring.older(horizon, transaction.floor) }
+  for _, transaction in @sessions {
+    invariant horizon == @ledger.next()
+      or any _, open in @sessions { @ledger.is_in_order(open.floor, horizon) }
+
+    horizon = @ledger.ring.older(horizon, transaction.floor)
+  }
+
   horizon
+}
+
+// Whether this session is open, is behind the counter, and needs as old a number as any session
+// does.
+pub spec fn Engine.is_in_the_way(self, session: Str) -> Bool {
+  @sessions.get(session) is some(blocker)
+    and blocker.floor != @ledger.next()
+    and every _, other in @sessions { @ledger.is_in_order(blocker.floor, other.floor) }
 }
 
 spec fn Engine.is_safe_horizon(self, horizon: Stamp) -> Bool {

@@ -102,6 +102,7 @@ pub fn Ledger.is_rolled_back(self, stamp: Stamp) -> Bool {
 
 // The oldest number whose outcome may still change.
 pub fn Ledger.first_unfinished(self) -> Stamp {
+  claim result == @next() or @running.has(result)
   claim @spans(result)
   claim every stamp in @running { @is_in_order(result, stamp) }
 

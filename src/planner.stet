@@ -41,6 +41,14 @@ fn pages_before(cutoff: Stamp, engine: Engine) -> List<PageId> {
 // The open sessions that all have to end before the horizon can move, in order of name. There are
 // none if it's up to date.
 pub fn blockers(engine: Engine) -> List<Text> {
+  claim every name: Text { result.has(name) == engine.is_in_the_way(name) }
+
+  // Freezing is never held back with nobody to blame, and it's not held there by anyone else.
+  claim result.is_empty() == (engine.horizon() == engine.ledger.next())
+  claim every name, transaction in engine.sessions {
+    result.is_empty() or result.has(name) == (transaction.floor == engine.horizon())
+  }
+
   horizon = engine.horizon()
   if horizon == engine.ledger.next() { return [] }
 
