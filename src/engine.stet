@@ -5,7 +5,10 @@ import ./ledger { Ledger }
 import ./ring { Ring, Stamp }
 import ./tables { PageRows, Place, Table }
 import ./transaction { Transaction }
-import ./version { Version, committed_row, seen_row }
+import ./version {
+  Version, committed_row, freezing_is_unseen, is_frozen_form, seen_row, trimming_is_unseen,
+  trimming_keeps_commits,
+}
 
 pub type Refusal =
   | no_such_table
@@ -276,6 +279,12 @@ pub fn Engine.horizon(self) -> Stamp {
   horizon
 }
 
+// Whether an open session needs the oldest outcome that's kept, so that no freeze can free a
+// number.
+pub spec fn Engine.is_blocked(self) -> Bool {
+  any _, transaction in @sessions { transaction.floor == @ledger.oldest }
+}
+
 // Whether this session is open, is behind the counter, and needs as old a number as any session
 // does.
 pub spec fn Engine.is_in_the_way(self, session: Str) -> Bool {
@@ -290,23 +299,55 @@ spec fn Engine.is_safe_horizon(self, horizon: Stamp) -> Bool {
     and every _, transaction in @sessions { @ledger.is_in_order(horizon, transaction.floor) }
 }
 
+spec fn Engine.is_past_all_that_is_free(self, stamp: Stamp) -> Bool {
+  every cutoff: Stamp {
+    if @is_freed_by(cutoff, []) { @ledger.is_in_order(cutoff, stamp) }
+  }
+}
+
 // The oldest number that a page or an open session still needs.
 fn Engine.oldest_needed(self) -> Stamp {
   claim @is_safe_horizon(result)
   claim every table in @tables {
-    every page in table.pages {
-      if page.oldest is some(stamp) { @ledger.is_in_order(result, stamp) }
-    }
+    every page in table.pages { page.is_clear_before(result, @ledger) }
   }
 
+  claim @is_past_all_that_is_free(result)
+
   var oldest = @horizon()
-  for table in @tables {
-    for page in table.pages {
+  for table_number, table in @tables {
+    invariant @is_safe_horizon(oldest) and @is_past_all_that_is_free(oldest)
+    invariant every done in @tables[..table_number] {
+      every page in done.pages { page.is_clear_before(oldest, @ledger) }
+    }
+
+    for number, page in table.pages {
+      invariant @is_safe_horizon(oldest) and @is_past_all_that_is_free(oldest)
+      invariant every done in @tables[..table_number] {
+        every other in done.pages { other.is_clear_before(oldest, @ledger) }
+      }
+
+      invariant every done in table.pages[..number] { done.is_clear_before(oldest, @ledger) }
+
       if page.oldest is some(stamp) { oldest = @ledger.ring.older(oldest, stamp) }
     }
   }
 
   oldest
+}
+
+// Whether no session, and no page but these, needs an outcome from before `cutoff`.
+pub spec fn Engine.is_freed_by(self, cutoff: Stamp, pages: [PageId]) -> Bool {
+  @is_safe_horizon(cutoff) and @has_only_these_before(cutoff, pages)
+}
+
+pub spec fn Engine.has_only_these_before(self, cutoff: Stamp, pages: [PageId]) -> Bool {
+  every table_number, table in @tables {
+    every number, page in table.pages {
+      page.is_clear_before(cutoff, @ledger)
+        or pages.has(PageId { table: table_number, page: number })
+    }
+  }
 }
 
 // Freezes these pages up to the horizon, and then trims the outcomes that nothing needs any more.
@@ -338,6 +379,12 @@ pub fn Engine.freeze(edit self, pages: [PageId]) -> Freeze {
       and committed_row(@slot(id), old @ledger) == committed_row((old self).slot(id), old @ledger)
   }
 
+  // It frees every number that only these pages needed, and says how many that was.
+  claim @ledger.headroom() == (old @ledger).headroom() + result.trimmed and result.trimmed >= 0
+  claim every cutoff: Stamp {
+    if (old self).is_freed_by(cutoff, pages) { result.trimmed >= (old @ledger).position(cutoff) }
+  }
+
   horizon = @horizon()
   var done = Freeze { pages: pages.size }
   for number, edit table in @tables {
@@ -347,8 +394,50 @@ pub fn Engine.freeze(edit self, pages: [PageId]) -> Freeze {
     done.removed += sweep.removed.size
   }
 
+  prove every table_number, table in @tables {
+    every number, page in table.pages {
+      if pages.has(PageId { table: table_number, page: number }) {
+        page.is_clear_before(horizon, @ledger)
+      } else {
+        page == (old @tables)[table_number].pages[number]
+      }
+    }
+  }
+
+  prove every cutoff: Stamp {
+    if (old self).is_freed_by(cutoff, pages) {
+      @ledger.is_in_order(cutoff, horizon) and @is_freed_by(cutoff, [])
+    }
+  }
+
   first_kept = @oldest_needed()
   done.trimmed = @ledger.position(first_kept)
+  prove every id: SlotId {
+    is_frozen_form(@slot(id), (old self).slot(id), horizon, @ledger)
+  }
+
+  prove every id: SlotId {
+    committed_row(@slot(id), @ledger) == (old self).committed_at(id)
+  }
+
   @ledger.trim(first_kept)
+
+  prove every id: SlotId {
+    if @slot(id) is some(version) { version.is_known(@ledger) }
+  }
+
+  prove every id: SlotId { @committed_at(id) == committed_row(@slot(id), old @ledger) } by {
+    trimming_keeps_commits(@slot(id), @ledger, old @ledger)
+  }
+
+  prove every id: SlotId {
+    every _, reader in @sessions {
+      seen_row(@slot(id), reader, @ledger) == seen_row((old self).slot(id), reader, old @ledger)
+    }
+  } by {
+    freezing_is_unseen(@slot(id), (old self).slot(id), horizon, reader, old @ledger)
+    trimming_is_unseen(@slot(id), reader, @ledger, old @ledger)
+  }
+
   done
 }

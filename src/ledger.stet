@@ -85,6 +85,13 @@ pub spec fn Ledger.has_just_the_commits(self, outcomes: [Bool]) -> Bool {
     and every at in 0..@committed.size { @committed[at] == (at < outcomes.size and outcomes[at]) }
 }
 
+// Whether it's `earlier` without some of its oldest outcomes.
+pub spec fn Ledger.is_trimmed_form_of(self, earlier: Ledger) -> Bool {
+  @ring == earlier.ring
+    and earlier.spans(@oldest)
+    and @committed == earlier.committed[earlier.position(@oldest)..]
+}
+
 // How many numbers have been given out since this one, counting itself.
 pub fn Ledger.age(self, stamp: Stamp) -> Int { @ring.distance(stamp, @next()) }
 

@@ -84,10 +84,15 @@ pub spec fn Page.is_frozen_form_of(self, was: Page, horizon: Stamp, ledger: Ledg
     and every at in 0..@slots.size { is_frozen_form(@slots[at], was.slots[at], horizon, ledger) }
 }
 
+// Whether the page has no need of the outcomes before this one.
+pub spec fn Page.is_clear_before(self, first_kept: Stamp, ledger: Ledger) -> Bool {
+  if @oldest is some(stamp) { ledger.is_in_order(first_kept, stamp) }
+}
+
 // Rids the page of every stamp from before the horizon.
 pub fn Page.freeze(edit self, horizon: Stamp, ledger: Ledger, edit sweep: Sweep) {
-  proved require @is_tracked(ledger)
-  claim @is_tracked(ledger)
+  proved require @is_tracked(ledger) and ledger.spans(horizon)
+  claim @is_tracked(ledger) and @is_clear_before(horizon, ledger)
   claim @is_frozen_form_of(old self, horizon, ledger)
   claim every key in old sweep.removed { sweep.removed.has(key) }
   claim every at, slot in old @slots {
@@ -110,6 +115,9 @@ pub fn Page.freeze(edit self, horizon: Stamp, ledger: Ledger, edit sweep: Sweep)
 fn oldest_stamp(slots: [Version?], ledger: Ledger) -> Stamp? {
   proved require are_known(slots, ledger)
   claim is_bound(result, slots, ledger)
+  claim if result is some(stamp) {
+    any slot in slots { slot is some(version) and version.has_stamp(stamp) }
+  }
 
   ring = ledger.ring
   var oldest: Stamp? = none

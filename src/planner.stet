@@ -3,10 +3,16 @@
 // Nothing here can lose a row, since the engine is safe with any choice of pages. What's at stake
 // is whether writers run out of numbers, and how many pages are rewritten.
 import ./engine { Engine, PageId }
+import ./ledger { Ledger }
+import ./page { Page }
 import ./ring { Stamp }
 
 // Every page that freezing can do something for, the one with the oldest stamp first.
-pub fn freezable_pages(engine: Engine) -> List<PageId> { pages_before(engine.horizon(), engine) }
+pub fn freezable_pages(engine: Engine) -> List<PageId> {
+  claim engine.is_freed_by(engine.horizon(), result)
+
+  pages_before(engine.horizon(), engine)
+}
 
 // The pages to freeze before a write, or none if it isn't time to. An empty list means that
 // trimming alone will free some numbers.
@@ -14,6 +20,15 @@ pub fn freezable_pages(engine: Engine) -> List<PageId> { pages_before(engine.hor
 // It's time once a quarter of the ring is in use. Pages whose stamps are all within the last eighth
 // are left alone, since they're likely to be written again soon.
 pub fn due_pages(engine: Engine) -> List<PageId>? {
+  // A freeze that's due frees a number. One is always due before they run out, unless it couldn't.
+  claim if result is some(pages) {
+    any cutoff: Stamp {
+      cutoff != engine.ledger.oldest and engine.is_freed_by(cutoff, pages)
+    }
+  }
+
+  claim if result is none { engine.ledger.headroom() > 0 or engine.is_blocked() }
+
   ledger = engine.ledger
   in_use = ledger.committed.size
   if in_use < ledger.ring.size() / 4 { return none }
@@ -25,9 +40,22 @@ pub fn due_pages(engine: Engine) -> List<PageId>? {
 }
 
 fn pages_before(cutoff: Stamp, engine: Engine) -> List<PageId> {
+  proved require engine.ledger.spans(cutoff)
+  claim engine.has_only_these_before(cutoff, result)
+
   var chosen = List<(Int, PageId)>()
   for table_number, table in engine.tables {
+    invariant every at in 0..table_number {
+      covers(chosen, at, engine.tables[at].pages, cutoff, engine.ledger)
+    }
+
     for number, page in table.pages {
+      invariant every at in 0..table_number {
+        covers(chosen, at, engine.tables[at].pages, cutoff, engine.ledger)
+      }
+
+      invariant covers(chosen, table_number, table.pages[..number], cutoff, engine.ledger)
+
       if page.oldest is some(stamp) and engine.ledger.ring.precedes(stamp, cutoff) {
         chosen.push((engine.ledger.position(stamp), PageId { table: table_number, page: number }))
       }
@@ -36,6 +64,19 @@ fn pages_before(cutoff: Stamp, engine: Engine) -> List<PageId> {
 
   chosen.sort_by(((position, _)) => position)
   chosen.map(((_, id)) => id)
+}
+
+spec fn covers(
+  chosen: [(Int, PageId)],
+  table_number: Int,
+  pages: [Page],
+  cutoff: Stamp,
+  ledger: Ledger,
+) -> Bool {
+  every number, page in pages {
+    page.is_clear_before(cutoff, ledger)
+      or any entry in chosen { entry.1.table == table_number and entry.1.page == number }
+  }
 }
 
 // The open sessions that all have to end before the horizon can move, in order of name. There are

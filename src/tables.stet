@@ -161,9 +161,12 @@ pub spec fn Table.is_frozen_form_of(self, was: Table, horizon: Stamp, ledger: Le
 
 // Freezes the pages with these numbers.
 pub fn Table.freeze(edit self, numbers: [Int], horizon: Stamp, ledger: Ledger) -> Sweep {
-  proved require @is_tracked(ledger)
+  proved require @is_tracked(ledger) and ledger.spans(horizon)
   claim @is_tracked(ledger)
   claim @is_frozen_form_of(old self, horizon, ledger)
+  claim every at, page in @pages {
+    if numbers.has(at) { page.is_clear_before(horizon, ledger) } else { page == (old @pages)[at] }
+  }
 
   var sweep = Sweep {}
   for number in numbers {

@@ -126,3 +126,31 @@ spec fn is_settled(stamp: Stamp, committed: Bool, horizon: Stamp, ledger: Ledger
     and ledger.ring.precedes(stamp, horizon)
     and ledger.is_committed(stamp) == committed
 }
+
+pub proof fn freezing_is_unseen(
+  now: Version?,
+  was: Version?,
+  horizon: Stamp,
+  reader: Transaction,
+  ledger: Ledger,
+) {
+  require is_frozen_form(now, was, horizon, ledger), ledger.spans(horizon)
+  require if was is some(version) { version.is_known(ledger) }
+  require reader.is_known(ledger), ledger.is_in_order(horizon, reader.floor)
+
+  claim seen_row(now, reader, ledger) == seen_row(was, reader, ledger)
+}
+
+pub proof fn trimming_is_unseen(slot: Version?, reader: Transaction, now: Ledger, was: Ledger) {
+  require now.is_trimmed_form_of(was), reader.is_known(now)
+  require if slot is some(version) { version.is_known(now) }
+
+  claim seen_row(slot, reader, now) == seen_row(slot, reader, was)
+}
+
+pub proof fn trimming_keeps_commits(slot: Version?, now: Ledger, was: Ledger) {
+  require now.is_trimmed_form_of(was)
+  require if slot is some(version) { version.is_known(now) }
+
+  claim committed_row(slot, now) == committed_row(slot, was)
+}
