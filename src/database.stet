@@ -15,7 +15,7 @@ import ./engine { Engine, Freeze, PageId }
 import ./formats { Catalog, CatalogEntry, Outcomes, SavedPage }
 import ./ledger { Ledger }
 import ./page { Page }
-import ./ring { Bits, Ring }
+import ./ring { Bits, Ring, Stamp }
 import ./tables { PageRows, Table }
 
 pub type Problem = already_exists | no_database | in_use | damaged(file: Text)
@@ -50,6 +50,8 @@ pub fn create(path: Path, bits: Bits, page_rows: PageRows) {
 
 // Reads the whole database, and keeps other runs out until it's dropped.
 pub fn open(path: Path) -> Database {
+  claim if succeeds { result.engine.sessions.is_empty() }
+
   folder = io.Folder.open_to_edit(path) catch io.Error { reason: :missing, .. } {
     fail Problem.no_database
   }
@@ -83,6 +85,8 @@ fn read_file<T: Bytes<Anywhere> + Owned>(folder: io.Folder, name: Str) -> T {
 // Pages beyond the catalog's count are from a run that was killed before it committed them. They're
 // ignored, and written over when the table next grows.
 fn read_engine(folder: io.Folder, catalog: Catalog, outcomes: Outcomes) -> Engine {
+  claim if succeeds { result.sessions.is_empty() }
+
   // What has committed is exactly what the saved outcomes say. The rest has been rolled back.
   claim if succeeds {
     result.ledger.oldest == outcomes.oldest
@@ -145,6 +149,7 @@ pub fn Database.save(edit self) {
 
   claim before Database.save_catalog(_) { Database.save_pages returned _ }
   claim if succeeds { Database.save_outcomes returned _ }
+  claim @engine.differs_only_in_marks(old @engine)
 
   @save_pages()
   @save_catalog()
@@ -160,6 +165,16 @@ pub fn Database.freeze(edit self, pages: [PageId]) -> Freeze {
   // The trim has to be on disk before the numbers that it freed are used.
   claim if succeeds {
     after Engine.freeze(_, _) returned _ { Database.save returned _ }
+  }
+
+  claim identical(@engine.sessions, old @engine.sessions)
+
+  // It frees as much as the engine's freeze does.
+  claim every cutoff: Stamp {
+    if succeeds and (old @engine).is_freed_by(cutoff, pages) {
+      @engine.ledger.headroom()
+        >= (old @engine.ledger).headroom() + (old @engine.ledger).position(cutoff)
+    }
   }
 
   @save()

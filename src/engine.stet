@@ -113,7 +113,19 @@ pub fn Engine.restore(
   Engine { ledger, page_rows, tables }
 }
 
+// Whether it's `was`, apart from which pages are marked as unsaved.
+pub spec fn Engine.differs_only_in_marks(self, was: Engine) -> Bool {
+  @ledger == was.ledger
+    and identical(@sessions, was.sessions)
+    and @tables.size == was.tables.size
+    and every at, table in @tables {
+      table.name == was.tables[at].name and table.pages == was.tables[at].pages
+    }
+}
+
 pub fn Engine.mark_saved(edit self) {
+  claim @differs_only_in_marks(old self)
+
   for edit table in @tables { table.mark_saved() }
 }
 
@@ -180,6 +192,7 @@ pub fn Engine.scan(self, session: Str, table_name: Str) -> List<(Text, Text)> {
 // Sets the key's value, or deletes its row if `value` is none. Returns whether it had a row.
 pub fn Engine.write(edit self, session: Str, table_name: Str, key: Str, value: Str?) -> Bool {
   claim if fails { identical(self, old self) }
+  claim if fails :out_of_numbers { @lacks_a_number_for(session) }
 
   // No other session can tell.
   claim every name, _ in old @sessions {
@@ -247,6 +260,12 @@ pub fn Engine.write(edit self, session: Str, table_name: Str, key: Str, value: S
   current is not none
 }
 
+pub spec fn Engine.lacks_a_number_for(self, session: Str) -> Bool {
+  @sessions.get(session) is some(transaction)
+    and transaction.number is none
+    and @ledger.headroom() == 0
+}
+
 // The session's transaction number, which it's given now if it has none yet.
 pub fn Engine.writer_number(edit self, session: Str) -> Stamp {
   claim if succeeds {
@@ -254,6 +273,7 @@ pub fn Engine.writer_number(edit self, session: Str) -> Stamp {
   }
 
   claim if fails { identical(self, old self) }
+  claim (fails :out_of_numbers) == (old self).lacks_a_number_for(session)
 
   edit transaction = @sessions.get(session) else fail Refusal.not_open
   if transaction.number is some(stamp) { return stamp }

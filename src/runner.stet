@@ -19,6 +19,19 @@ pub unique type Runner {
   pub readonly has_refused: Bool = false,
 }
 
+pub spec fn Runner.is_between_statements(self) -> Bool {
+  not @database.engine.sessions.has(unnamed)
+}
+
+// Whether rule 6 of NOTES.md lets a writer be refused a number now.
+spec fn Runner.may_run_out(self) -> Bool {
+  engine = @database.engine
+  engine.ledger.headroom() == 0
+    and (not @freezes_automatically or any name, transaction in engine.sessions {
+      name != unnamed and transaction.floor == engine.ledger.oldest
+    })
+}
+
 pub fn Runner.new(take database: Database, freezes_automatically: Bool) -> Runner {
   Runner { database, freezes_automatically }
 }
@@ -32,6 +45,15 @@ pub fn Runner.settle(edit self) -> Text {
 }
 
 pub fn Runner.run(edit self, statement: Statement) {
+  proved require @is_between_statements() and statement.has_proper_name()
+  claim if succeeds { @is_between_statements() }
+
+  // With automatic freezing, a writer is refused a number only while a session of the script is in
+  // the way.
+  claim before Runner.explain(runner, refusal) {
+    if refusal is :out_of_numbers { runner.may_run_out() }
+  }
+
   session = if statement is :in_session(name, _) { name } else { unnamed }
   if statement is :in_session(_, step) and @failed.has(session) {
     @run_in_failed(session, step)
@@ -51,6 +73,13 @@ pub fn Runner.close_sessions(edit self) {
 }
 
 fn Runner.carry_out(edit self, statement: Statement) -> Text {
+  proved require @is_between_statements() and statement.has_proper_name()
+  claim if succeeds { @is_between_statements() }
+  claim if fails Refusal.out_of_numbers { @may_run_out() }
+  claim before Runner.explain(runner, refusal) {
+    if refusal is :out_of_numbers { runner.may_run_out() }
+  }
+
   match statement {
     :in_session(session, step) => @take_step(session, step)
     :alone(access) => {
@@ -93,6 +122,16 @@ fn ending(verb: Str, number: Stamp?) -> Text {
 }
 
 fn Runner.access(edit self, session: Str, access: Access) -> Text {
+  claim @freezes_automatically == old @freezes_automatically
+  claim every name: Text {
+    @database.engine.sessions.has(name) == (old @database.engine).sessions.has(name)
+  }
+
+  claim if fails Refusal.out_of_numbers { @database.engine.ledger.headroom() == 0 }
+  claim if fails Refusal.out_of_numbers and @freezes_automatically {
+    @database.engine.is_blocked() and identical(@database.engine, old @database.engine)
+  }
+
   match access {
     :get(table, key) => {
       value = @database.engine.get(session, table, key) else return "no row {key}"
@@ -119,6 +158,13 @@ fn Runner.access(edit self, session: Str, access: Access) -> Text {
 
 // Commits transactions that write nothing, to move the counter on.
 fn Runner.burn(edit self, count: Int) -> Text {
+  proved require @is_between_statements()
+  claim if succeeds { @is_between_statements() }
+  claim never fails Refusal.out_of_numbers
+  claim before Runner.explain(runner, refusal) {
+    if refusal is :out_of_numbers { runner.may_run_out() }
+  }
+
   for burned in 0..count {
     @database.engine.begin(unnamed)
     @freeze_if_due()
@@ -142,6 +188,13 @@ fn Runner.freeze(edit self, max_pages: Int?) -> Text {
 }
 
 fn Runner.freeze_if_due(edit self) {
+  claim @freezes_automatically == old @freezes_automatically
+  claim identical(@database.engine.sessions, old @database.engine.sessions)
+  claim if succeeds and @freezes_automatically {
+    @database.engine.ledger.headroom() > 0
+      or (@database.engine.is_blocked() and identical(@database.engine, old @database.engine))
+  }
+
   if @freezes_automatically and planner.due_pages(@database.engine) is some(pages) {
     _ = @database.freeze(pages)
   }

@@ -17,6 +17,10 @@ pub type Statement =
   | status
   | pages(table: Text)
 
+pub spec fn Statement.has_proper_name(self) -> Bool {
+  if self is :in_session(session, _) { not session.is_empty() }
+}
+
 pub table Mistake | message: Str {
   not_utf8        | "the line isn't UTF-8"
   unknown         | "unknown statement, or the wrong number of words for it"
@@ -30,6 +34,8 @@ const blank = ascii_set(" \t")
 
 // Returns none for a blank line or a comment.
 pub fn parse(line: [u8]) -> Statement? {
+  claim if succeeds and result is some(statement) { statement.has_proper_name() }
+
   text = (line.utf8() else fail Mistake.not_utf8).trim_chars(blank)
   if text.is_empty() or text.starts_with("#") { return none }
 
