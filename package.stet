@@ -5,3 +5,5 @@ limits src/main.stet
   may read args
   may edit $1
   only src/database may use src/engine.Engine.freeze
+  only src/database may use src/engine.Engine.mark_saved
+  only src/engine may use src/tables.Table.mark_saved

@@ -8,6 +8,9 @@ import ./runner { Runner }
 import ./script
 import ./tables { PageRows }
 
+// A script's replies are printed only as a successful save gives them out.
+claim before io.write_stdout(printed) { last Runner.settle returned replies and printed == replies }
+
 // A versioned store whose transaction numbers wrap around.
 type Command =
   | init(folder: cli.File, Init)  // make a database

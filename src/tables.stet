@@ -23,6 +23,14 @@ pub type Table {
     every place in places { is_indexed(key, place, @pages) }
   }
 
+  // A page that's new or has changed stays marked until it's saved.
+  claim every method except [mark_saved] {
+    (every number in old @unsaved_pages { @unsaved_pages.has(number) })
+      and every number, page in @pages {
+        @unsaved_pages.has(number) or (number < old @pages.size and page == (old @pages)[number])
+      }
+  }
+
 spec fn is_indexed(key: Str, place: Place, pages: [Page]) -> Bool {
   slot_at(pages, place) is some(version) and version.key == key
 }
@@ -129,12 +137,12 @@ pub fn Table.insert(edit self, key: Str, value: Str, creator: Stamp, ledger: Led
       and @is_same_apart_from(place, old self)
   }
 
-  if @pages_with_room.is_empty() {
-    _ = @pages_with_room.add(@pages.size)
+  number: Int = @pages_with_room.first() else @pages.size
+  if number == @pages.size {
+    _ = @pages_with_room.add(number)
     @pages.push(Page())
   }
 
-  number: Int = @pages_with_room.first() else panic("a page was just added")
   edit page = @pages[number]
   slot = page.free_slot(@page_rows) else panic("the page is listed as having room")
   page.insert(slot, key, value, creator, ledger)
