@@ -135,6 +135,9 @@ pub fn Engine.create_table(edit self, name: Str) {
 }
 
 pub fn Engine.table_number(self, name: Str) -> Int {
+  claim succeeds == @tables.any(table => table.name == name)
+  claim if succeeds { @tables[result].name == name }
+
   @tables.find_where(table => table.name == name) else fail Refusal.no_such_table
 }
 
@@ -179,12 +182,26 @@ pub fn Engine.finish(edit self, session: Str, commits: Bool) -> Stamp? {
 }
 
 pub fn Engine.get(self, session: Str, table_name: Str, key: Str) -> Text? {
+  claim if succeeds and result is some(value) {
+    @table_number(table_name) returns target and any place: Place {
+      seen_row(@tables[target].slot(place), @sessions[session], @ledger) is some(row)
+        and row.0 == key
+        and row.1 == value
+    }
+  }
+
   reader = @transaction(session)
   table = @tables[@table_number(table_name)]
   table.version_at(try table.find(key, reader, @ledger)).value
 }
 
 pub fn Engine.scan(self, session: Str, table_name: Str) -> List<(Text, Text)> {
+  claim if succeeds {
+    @table_number(table_name) returns target and every row: (Text, Text) {
+      result.has(row) == @tables[target].shows(row, @sessions[session], @ledger)
+    }
+  }
+
   reader = @transaction(session)
   @tables[@table_number(table_name)].scan(reader, @ledger)
 }

@@ -4,7 +4,7 @@ import ./ledger { Ledger }
 import ./page { Page, Sweep }
 import ./ring { Stamp }
 import ./transaction { Transaction }
-import ./version { Version }
+import ./version { Version, seen_row }
 
 pub type PageRows = Int where it >= 1
 
@@ -112,8 +112,19 @@ fn Table.newest_where(self, key: Str, is_wanted: fn(Version) -> Bool) -> Place? 
   places.last_where(place => is_wanted(@version_at(place)))
 }
 
+// Whether `reader` sees this key and value in some slot.
+pub spec fn Table.shows(self, row: (Text, Text), reader: Transaction, ledger: Ledger) -> Bool {
+  any page in @pages {
+    any slot in page.slots { seen_row(slot, reader, ledger) == row }
+  }
+}
+
 // The keys and values that `reader` sees, in the order of the keys.
 pub fn Table.scan(self, reader: Transaction, ledger: Ledger) -> List<(Text, Text)> {
+  proved require @is_tracked(ledger)
+  claim every row: (Text, Text) { result.has(row) == @shows(row, reader, ledger) }
+  claim result.is_sorted()
+
   var rows = List<(Text, Text)>()
   for page in @pages {
     for slot in page.slots {
