@@ -76,6 +76,10 @@ test "a refusal undoes its whole transaction, and the rest of it is refused" wit
     ann: refused: the transaction was rolled back
     > ann: get t a
     ann: refused: no transaction is open
+    > ann: begin
+    ann: began
+    > ann: rollback
+    ann: rolled back, with nothing written
     > scan t
     1 row in t
       b = 2
@@ -223,6 +227,15 @@ test "freezing by hand takes the oldest pages first" with scenarios {
     froze 1 page: 1 frozen, 0 removed, 5 outcomes trimmed, headroom 7
     """
   with_database(() => check(transcript, exit_code: 1, options: "--manual-freeze"))
+}
+
+test "only a write freezes automatically, and a freeze counts the rows of every table"
+    with scenarios {
+  with_database(() => {
+    script = "create u\nput t a 1\nput t a 2\nput u a 1\nput u a 2\nget t a\nscan u\nstatus\npages t\nfreeze"
+    expect run_command("run db", input: script).stdout
+      .ends_with("froze 2 pages: 2 frozen, 2 removed, 4 outcomes trimmed, headroom 7\n")
+  })
 }
 
 test "a mistake in the script stops it, and keeps what had committed" with scenarios {

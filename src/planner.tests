@@ -1,8 +1,8 @@
-import ./ring { Ring }
+import ./ring { Bits, Ring }
 
-// An engine with a 4-bit counter, one row to a page, and the tables t and u.
-fn two_tables() -> Engine {
-  var engine = Engine(Ring(4), 1)
+// An engine with one row to a page, and the tables t and u.
+fn two_tables(bits: Bits = 4) -> Engine {
+  var engine = Engine(Ring(bits), 1)
   for name in ["t", "u"] {
     engine.create_table(name) catch _ { panic("the names differ") }
   }
@@ -28,6 +28,18 @@ test "pages are chosen by age, across tables, and young ones are left alone" {
   commit_row(edit engine, "t", "d")
   expect due_pages(engine) is some(pages) and pages == [id(1, 0), id(0, 0)]
   expect freezable_pages(engine) == [id(1, 0), id(0, 0), id(1, 1), id(0, 1)]
+}
+
+test "on a wider counter, freezing is still due at a quarter, and leaves the last eighth" {
+  (bits, quarter) = each((5, 8), (8, 64))
+  var engine = two_tables(bits)
+  for count in 0..quarter {
+    expect due_pages(engine) is none
+    commit_row(edit engine, "t", "{count}")
+  }
+
+  expect due_pages(engine) is some(pages)
+    and pages == List.filled_by(quarter / 2, page => id(0, page))
 }
 
 test "freezing when it's due keeps writers going" {

@@ -35,6 +35,34 @@ test "the status gives the headroom, and names the session in the way" {
     """
 }
 
+test "the status goes by age across the wrap, and then by name" {
+  var engine = Engine(Ring(4), 1)
+  engine.create_table("t")
+  for count in 0..15 {
+    write(edit engine, "writer", "a", "{count}", true)
+    _ = engine.freeze(planner.freezable_pages(engine))
+  }
+
+  // The first page gets the newer stamp, which is also the smaller number.
+  for name in ["dan", "cat"] { engine.begin(name) }
+  write(edit engine, "writer", "b", "1", true)
+  write(edit engine, "writer", "a", none, true)
+  for name in ["bob", "ann"] { engine.begin(name) }
+
+  expect status(engine) == """
+    headroom: 5 of 7, or 5 after a freeze
+    blocked by: cat, dan, at 15 (age 2)
+    counter: next 1 of 0..15, wrapped 1 time
+    outcomes: 2 kept, from 15
+    table t: 2 pages, 2 unfrozen, oldest stamp 15 (age 2)
+    session cat: reading, needs outcomes from 15 (age 2)
+    session dan: reading, needs outcomes from 15 (age 2)
+    session ann: reading, needs outcomes from 1 (age 0)
+    session bob: reading, needs outcomes from 1 (age 0)
+    """
+  expect engine.tables[0].pages.filter_map(page => page.oldest) == [0, 15]
+}
+
 test "the status of a new database" {
   expect status(Engine(Ring(8), 64)) == """
     headroom: 127 of 127, or 127 after a freeze
