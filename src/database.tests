@@ -107,10 +107,43 @@ test "outcomes that don't fit the counter are refused" {
   expect open("db") fails Problem.damaged("outcomes")
 }
 
+test "a save rewrites only the files that changed" {
+  var database = small_database()
+  database.commit_all(["a", "b"], "1")
+  database.save()
+
+  // A file that's written again loses this mark.
+  names = ["catalog", "outcomes", "pages/0.0", "pages/0.1"]
+  folder = io.Folder.open_to_edit("db")
+  for name in names { folder.save(name, "mark") }
+  database.save()
+  expect names.all(name => folder.read(name) == "mark")
+
+  database.engine.begin("ann")
+  _ = database.engine.write("ann", "t", "b", none)
+  database.save()
+  expect names.filter(name => folder.read(name) != "mark") == ["outcomes", "pages/0.1"]
+}
+
+test "a folder that has lost its catalog keeps its outcomes" {
+  var database = small_database()
+  database.commit_all(["a"], "1")
+  database.save()
+  _ = take database
+
+  outcomes = io.read("db/outcomes")
+  io.remove("db/catalog")
+  expect create("db", 4, 1) fails Problem.already_exists
+  expect io.read("db/outcomes") == outcomes
+}
+
 test "a database is made once, and opened by one run at a time" {
   expect open("db") fails Problem.no_database
   database = small_database()
+  started = Clock.monotonic()
   expect open("db") fails Problem.in_use
+  expect (Clock.monotonic() - started).seconds() == 5
+  expect create("db", 4, 1) fails Problem.in_use
   _ = take database
   expect create("db", 4, 1) fails Problem.already_exists
 }

@@ -274,6 +274,18 @@ test "a run waits for one that's about to end" with scenarios {
   })
 }
 
+test "the settings, or their defaults, last from one run to the next" with scenarios {
+  (options, page_rows, last_number) = each(("", 64, 255), ("--bits 10 --page-rows 3", 3, 1023))
+  scenarios.run(main, autostart: false, () => {
+    expect run_command("init db {options}") == CommandResult {}
+    puts = List.filled_by(page_rows, key => "put t {key} 1\n").join("")
+    full = run_command("run db", input: "create t\n{puts}status").stdout
+    expect full.contains(" of 0..{last_number}, ") and full.contains("table t: 1 page, ")
+    expect run_command("run db", input: "put t more 1\nstatus").stdout
+      .contains("table t: 2 pages, ")
+  })
+}
+
 test "each way that a command can be wrong has its exit code" with scenarios {
   with_database(() => {
     expect run_command("init other --bits 3").exit_code == 2
@@ -402,6 +414,20 @@ test "a database that's said to exist survives a power cut, even if its last syn
     expect simulate(replay: faults, () => run_command("init db")).exit_code == 3
     expect run_command("init db").stderr == "wrapdb: that folder has a database already\n"
     check("> create t\ncreated t")
+  })
+}
+
+test "of two inits at once, one makes the database and the other is refused" with scenarios {
+  scenarios.run(main, autostart: false, () => {
+    exit_codes = simulate(only: [], () => {
+      narrow = start_command("init db --bits 4")
+      wide = start_command("init db --bits 5")
+      (narrow.wait_for_exit(10s), wide.wait_for_exit(10s))
+    })
+
+    status = run_command("run db", input: "status").stdout
+    expect (exit_codes.0 == 0 and exit_codes.1 == 3 and status.contains("of 0..15"))
+      or (exit_codes.0 == 3 and exit_codes.1 == 0 and status.contains("of 0..31"))
   })
 }
 
