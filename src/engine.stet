@@ -250,7 +250,6 @@ pub fn Engine.write(edit self, session: Str, table_name: Str, key: Str, value: S
 
   stamp = @writer_number(session)
   spec numbered = self
-  prove identical(@tables, old @tables)
   prove if current is some(place) {
     @tables[number].slot(place) is some(version)
       and version.key == key

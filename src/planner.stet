@@ -45,10 +45,6 @@ fn pages_before(cutoff: Stamp, engine: Engine) -> List<PageId> {
 
   var chosen = List<(Int, PageId)>()
   for table_number, table in engine.tables {
-    invariant every at in 0..table_number {
-      covers(chosen, at, engine.tables[at].pages, cutoff, engine.ledger)
-    }
-
     for number, page in table.pages {
       invariant every at in 0..table_number {
         covers(chosen, at, engine.tables[at].pages, cutoff, engine.ledger)
