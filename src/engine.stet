@@ -59,6 +59,11 @@ pub type Engine {
   }
   claim every method except [finish] { @has_same_commits(old self) }
 
+  // No session is ended by force.
+  claim every method except [finish] {
+    every name, _ in old @sessions { @sessions.has(name) }
+  }
+
 data SlotId { table: Int, place: Place }
 
 spec fn Engine.slot(self, id: SlotId) -> Version? { (try @tables.get(id.table)).slot(id.place) }
@@ -158,7 +163,10 @@ pub fn Engine.begin(edit self, session: Str) {
 // Commits or rolls back the session's transaction, and returns its number if it wrote anything.
 pub fn Engine.finish(edit self, session: Str, commits: Bool) -> Stamp? {
   claim succeeds == (old @sessions).has(session)
-  claim not @sessions.has(session)
+  claim every name: Text {
+    @sessions.has(name) == (name != session and (old @sessions).has(name))
+  }
+
   claim if fails or not commits { @has_same_commits(old self) }
   claim if succeeds { result == (old @sessions)[session].number }
   claim if succeeds and result is none { @has_same_commits(old self) }
@@ -335,6 +343,7 @@ spec fn Engine.is_safe_horizon(self, horizon: Stamp) -> Bool {
     and every _, transaction in @sessions { @ledger.is_in_order(horizon, transaction.floor) }
 }
 
+// Whether trimming up to this number would free every outcome that nothing needs.
 spec fn Engine.is_past_all_that_is_free(self, stamp: Stamp) -> Bool {
   every cutoff: Stamp {
     if @is_freed_by(cutoff, []) { @ledger.is_in_order(cutoff, stamp) }
@@ -448,6 +457,8 @@ pub fn Engine.freeze(edit self, pages: [PageId]) -> Freeze {
 
   first_kept = @oldest_needed()
   done.trimmed = @ledger.position(first_kept)
+
+  // The proof takes the pages' change and the trim one at a time.
   prove every id: SlotId {
     is_frozen_form(@slot(id), (old self).slot(id), horizon, @ledger)
   }

@@ -62,6 +62,7 @@ fn pages_before(cutoff: Stamp, engine: Engine) -> List<PageId> {
   chosen.map(((_, id)) => id)
 }
 
+// Whether each of a table's pages that has a stamp from before the cutoff has been chosen.
 spec fn covers(
   chosen: [(Int, PageId)],
   table_number: Int,

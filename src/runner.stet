@@ -19,6 +19,7 @@ pub unique type Runner {
   pub readonly has_refused: Bool = false,
 }
 
+// The unnamed session never outlasts its statement.
 pub spec fn Runner.is_between_statements(self) -> Bool {
   not @database.engine.sessions.has(unnamed)
 }

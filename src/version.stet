@@ -127,6 +127,8 @@ spec fn is_settled(stamp: Stamp, committed: Bool, horizon: Stamp, ledger: Ledger
     and ledger.is_committed(stamp) == committed
 }
 
+// Engine.freeze's claims rest on these three facts about a single slot.
+
 pub proof fn freezing_is_unseen(
   now: Version?,
   was: Version?,
