@@ -232,6 +232,11 @@ pub fn Engine.write(edit self, session: Str, table_name: Str, key: Str, value: S
         and ((old self).slot(id) is none or is_version_of(key, (old self).slot(id))))
   }
 
+  // The rest look to the writer as they did.
+  claim every id: SlotId {
+    if @slot(id) == (old self).slot(id) { @seen_at(id, session) == (old self).seen_at(id, session) }
+  }
+
   // The writer stops seeing the row that it had, and sees the value that it put.
   claim if succeeds and result {
     @table_number(table_name) returns target and any place: Place {

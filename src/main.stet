@@ -10,6 +10,7 @@ import ./tables { PageRows }
 
 // A script's replies are printed only as a successful save gives them out.
 claim before io.write_stdout(printed) { last Runner.settle returned replies and printed == replies }
+claim never uses Stdout except [io.write_stdout, cli.read, cli.report]
 
 // A versioned store whose transaction numbers wrap around.
 type Command =
