@@ -33,7 +33,8 @@ SPEC.md is a short brief. These are the choices that its owner is likeliest to w
 - A page's oldest stamp may be that of a rolled back delete which was since written over, until the
   page is next frozen or loaded.
 - `status` names a session as soon as its snapshot is behind the counter, however much headroom is
-  left. If several need the same oldest number, it names them all.
+  left. If several need the same oldest number, it names them all. Its lines for the sessions begin
+  with the one that needs the oldest number, and ties go by name.
 - Any refusal in a session rolls back its whole transaction. Its later statements are refused, even
   a `begin`, up to its `commit` or `rollback`.
 - Deleting a row that the transaction can't see isn't a write, and is never refused as a conflict.

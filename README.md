@@ -65,24 +65,54 @@ only the pages that changed. Each snapshot lists the writers that were open, so 
 can be, 32,767 at once, take 2 GB.
 
 ## What's proved
+The proofs are about the database in memory and the order of its saves. They cover calls that return,
+so they don't rule out a panic. A *row* below is one version of a key, in one slot of a page.
+
+**Numbers**
 - Every stamp on a page, and the bounds of every open snapshot, are among the numbers whose outcomes
   are kept, or the next one. That holds after every call of the engine, and after loading. Those
   numbers compare in the order they were given out, wherever the counter stands.
-- A new writer is refused a number exactly when one more would stretch them to half the counter.
-- A new snapshot sees exactly the transactions that have committed.
+- A new writer is refused a number exactly when one more would stretch them to half the counter. No
+  two open sessions have the same number.
+
+**Sessions**
+- A new session sees exactly the committed rows. It goes on seeing the same ones, apart from its own
+  writes, whoever else gets a number, writes, commits, rolls back or freezes.
+- Only a commit changes which rows are committed. It adds those that its session created, takes away
+  those that it deleted, and leaves the rest.
+- A write touches only its own key in its own table, and the writer then sees the value that it put.
+  If the engine refuses a write, that changes nothing.
+- A scan gives all the rows that its session sees, and no others. A value that `get` gives is one that
+  its session sees under that key.
+
+**Freezing**
 - A row is frozen only if it was committed and every open snapshot sees its creation.
-- Freezing and trimming change neither which versions are committed nor which an open session sees,
+- Freezing and trimming change neither which rows are committed nor which an open session sees,
   whatever pages are chosen. The committed ones are also the same if only some pages are frozen and
   nothing is trimmed, which is what a kill leaves.
+- A freeze that's due frees at least one number. With automatic freezing on, a writer runs out of
+  numbers only while one of the script's open sessions needs the oldest outcome that's kept.
+- The list of blockers has exactly the open sessions that need the oldest number of any, unless that's
+  the next number. It's empty only if no session holds freezing back.
+
+**Saving and loading**
+- A page that's new or has changed stays marked as unsaved until the marks are cleared.
 - A save writes the outcomes only after its steps for the pages and the catalog have succeeded, and
-  a freeze has a save before it and after it.
+  a freeze has a save before it and after it. Replies are printed only after a save has succeeded.
+- Loading keeps every saved outcome, and counts any other stamp that it finds as rolled back. Each
+  table gets as many pages as the catalog says, and each page that's read keeps its file's slots.
 
 ## What's only tested
-- That those saves reach the disk, so that no reported commit is lost or half done. Simulated kills,
-  power cuts and disk errors are tried at each file operation, and test/kill.py kills the real program.
-- Reads and writes themselves, conflicts, the headroom after a freeze and the blocking sessions.
-  Replies are compared with a model whose numbers never wrap.
-- That freezing comes in time, the choice of pages, the rest of the reports, and the script's syntax.
+- That a save writes each marked page to the right file, that loading reads it from there, and that
+  saves reach the disk, so that no reported commit is lost or half done. Simulated kills, power cuts
+  and disk errors are tried at each file operation, and test/kill.py kills the real program.
+- That a session sees at most one row for a key, that `get` and a write find it, and which writes
+  are refused as conflicts. Replies are compared with a model whose numbers never wrap, with
+  automatic freezing on and off. So are the headroom and the blockers' names in reports and refusals.
+- How early freezing is due, which pages it leaves alone or takes first, and that slots are used again.
+- That each statement makes the right calls of the engine, what a session may do after a refusal, the
+  rest of the reports, and the script's syntax.
 
+## What's checked at run time
 Each file's checksum is checked when a database is opened, and so is that every stamp fits the
 outcomes. That can't catch every mix of files from different backups, so copy the folder as a whole.
