@@ -229,6 +229,32 @@ test "freezing by hand takes the oldest pages first" with scenarios {
   with_database(() => check(transcript, exit_code: 1, options: "--manual-freeze"))
 }
 
+test "a rolled back delete that's written over no longer ages its page" with scenarios {
+  transcript = """
+    > put t a 1
+    put a, committed as 0
+    > freeze
+    froze 1 page: 1 frozen, 0 removed, 1 outcome trimmed, headroom 7
+    > ann: begin
+    ann: began
+    > ann: delete t a
+    ann: deleted a
+    > ann: rollback
+    ann: rolled back as 1
+    > burn 3
+    burned 3
+    > delete t a
+    deleted a, committed as 5
+    > pages t
+    1 page in t
+      page 0: oldest stamp 5 (age 1)
+        a = 1  [frozen; deleted by 5]
+    > freeze 0
+    froze 0 pages: 0 frozen, 0 removed, 4 outcomes trimmed, headroom 6
+    """
+  with_database(() => check(transcript, options: "--manual-freeze"))
+}
+
 test "only a write freezes automatically, and a freeze counts the rows of every table"
     with scenarios {
   with_database(() => {
