@@ -10,6 +10,12 @@ pub type Page {
   pub readonly slots: List<Version?> = [],  // The list grows as slots are first used.
   pub readonly oldest: Stamp? = none,
 }
+  // `oldest` is really on the page. That nothing there is older takes a ledger: see `is_tracked`.
+  claim if @oldest is some(stamp) { is_on(@slots, stamp) }
+
+spec fn is_on(slots: [Version?], stamp: Stamp) -> Bool {
+  any slot in slots { slot is some(version) and version.has_stamp(stamp) }
+}
 
 // Whether the ledger has the outcome of every stamp on the page, and none is older than `oldest`.
 pub spec fn Page.is_tracked(self, ledger: Ledger) -> Bool { is_bound(@oldest, @slots, ledger) }
@@ -115,9 +121,7 @@ pub fn Page.freeze(edit self, horizon: Stamp, ledger: Ledger, edit sweep: Sweep)
 fn oldest_stamp(slots: [Version?], ledger: Ledger) -> Stamp? {
   proved require are_known(slots, ledger)
   claim is_bound(result, slots, ledger)
-  claim if result is some(stamp) {
-    any slot in slots { slot is some(version) and version.has_stamp(stamp) }
-  }
+  claim if result is some(stamp) { is_on(slots, stamp) }
 
   ring = ledger.ring
   var oldest: Stamp? = none
