@@ -30,8 +30,6 @@ SPEC.md is a short brief. These are the choices that its owner is likeliest to w
   and skips pages whose stamps are all within the last eighth.
 - Freezing a page also removes the versions on it that nobody can see. Their slots are used again,
   and a table never loses pages.
-- A page's oldest stamp may be that of a rolled back delete which was since written over, until the
-  page is next frozen or loaded.
 - `status` names a session as soon as its snapshot is behind the counter, however much headroom is
   left. If several need the same oldest number, it names them all. Its lines for the sessions begin
   with the one that needs the oldest number, and ties go by name.

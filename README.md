@@ -72,6 +72,7 @@ so they don't rule out a panic. A *row* below is one version of a key, in one sl
 - Every stamp on a page, and the bounds of every open snapshot, are among the numbers whose outcomes
   are kept, or the next one. That holds after every call of the engine, and after loading. Those
   numbers compare in the order they were given out, wherever the counter stands.
+- The oldest stamp that's tracked for a page is on that page, and none there is older.
 - A new writer is refused a number exactly when one more would stretch them to half the counter. No
   two open sessions have the same number.
 

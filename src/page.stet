@@ -69,8 +69,6 @@ pub fn Page.insert(edit self, slot: Int, key: Str, value: Str, creator: Stamp, l
   @oldest = oldest_with(@oldest, creator, ledger.ring)
 }
 
-// If this replaces the stamp of a deleter that was rolled back, `oldest` may be left older than it
-// need be. That's safe, and the page's next freeze corrects it.
 pub fn Page.mark_deleted(edit self, slot: Int, deleter: Stamp, ledger: Ledger) {
   proved require @is_tracked(ledger) and ledger.holds(deleter)
   claim @is_tracked(ledger)
@@ -78,8 +76,15 @@ pub fn Page.mark_deleted(edit self, slot: Int, deleter: Stamp, ledger: Ledger) {
   claim @is_same_apart_from(slot, old self)
 
   edit version = @slots[slot] else panic("only a version that exists is deleted")
+
+  // This may write over the stamp of a deleter that was rolled back.
+  replaces_oldest = version.deleter is some(stamp) and @oldest == stamp
   version.deleter = deleter
-  @oldest = oldest_with(@oldest, deleter, ledger.ring)
+  @oldest = if replaces_oldest {
+    oldest_stamp(@slots, ledger)
+  } else {
+    oldest_with(@oldest, deleter, ledger.ring)
+  }
 }
 
 // What freezing did: how many versions it froze, and the key of each dead one that it removed.
