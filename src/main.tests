@@ -1,7 +1,7 @@
 // These tests run the real main on a simulated machine.
 import server/scenarios {
-  CommandResult, becomes_true, check_all_or_nothing, check_concurrent, power_loss, run_command,
-  start_command, wait, write_file,
+  CommandResult, becomes_true, check_all_or_nothing, check_concurrent, main_host, power_loss,
+  run_command, start_command, wait, write_file,
 }
 
 // Runs a scene on a new database, with a 4-bit counter, two rows to a page and the table t.
@@ -325,6 +325,20 @@ test "each way that a command can be wrong has its exit code" with scenarios {
       exit_code: 3,
       stderr: "wrapdb: the database's file outcomes is damaged, or doesn't belong with the others\n",
     }
+  })
+}
+
+test "a database that has lost files isn't taken for an empty folder" with scenarios {
+  with_database(() => {
+    check("> put t a 1\nput a, committed as 0")
+    main_host().edit_disk(disk => {
+      for name in ["db/catalog", "db/outcomes"] { _ = disk.files.swap_remove(name) }
+    })
+
+    expect run_command("init db")
+      == CommandResult { exit_code: 3, stderr: "wrapdb: that folder has a database already\n" }
+    expect run_command("run db")
+      == CommandResult { exit_code: 3, stderr: "wrapdb: \"db/catalog\": no such file or folder\n" }
   })
 }
 
