@@ -137,6 +137,28 @@ test "a folder that has lost its catalog keeps its outcomes" {
   expect io.read("db/outcomes") == outcomes
 }
 
+test "whichever files are lost, a database can be made exactly when nothing is left" {
+  var database = small_database()
+  database.commit_all(["a", "b"], "1")
+  database.save()
+  _ = take database
+
+  var left = List<(Text, List<u8>)>()
+  folder = io.Folder.open_to_edit("db")
+  for name in ["catalog", "outcomes", "pages/0.0", "pages/0.1"] {
+    if each(true, false) { folder.remove(name) } else { left.push((name, folder.read(name))) }
+  }
+
+  if left.is_empty() {
+    expect open("db") fails Problem.no_database
+    create("db", 4, 1)
+  } else {
+    expect create("db", 4, 1) fails Problem.already_exists
+    if left.size < 4 { expect open("db") fails io.Error { reason: :missing, .. } }
+    expect left.all(((name, contents)) => folder.read(name) == contents)
+  }
+}
+
 test "a database is made once, and opened by one run at a time" {
   expect open("db") fails Problem.no_database
   database = small_database()
