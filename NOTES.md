@@ -42,4 +42,6 @@ SPEC.md is a short brief. These are the choices that its owner is likeliest to w
 - A reply is printed only once its work is durable. Statements that arrive together share a save, so
   after a kill or a disk error, commits that weren't reported may have been kept, in order.
 - One run has a database at a time. Another waits five seconds for it, and then fails.
+- `init` refuses a folder that has any of a database's files, even just a page. `run` then names a
+  file that's missing.
 - Names and keys are single words, and a value can't be empty. Scans sort keys by their bytes.

@@ -35,17 +35,23 @@ pub fn create(path: Path, bits: Bits, page_rows: PageRows) {
   folder = io.Folder.open_to_edit(path)
   _lock = lock(folder)
 
-  // The only file that may be written over is the one that a killed `create` leaves.
-  outcomes = formats.encode("outcomes", Outcomes {})
-  if folder.exists("catalog")
-      or (folder.exists("outcomes") and folder.read("outcomes") != outcomes) {
+  if has_database(folder) {
     folder.sync()  // The run that made it may have failed before it was durable.
     fail Problem.already_exists
   }
 
   folder.make_folders("pages")
-  folder.save("outcomes", outcomes)
+  folder.save("outcomes", first_outcomes())
   folder.save("catalog", formats.encode("catalog", Catalog { bits, page_rows, tables: [] }))
+}
+
+fn first_outcomes() -> List<u8> { formats.encode("outcomes", Outcomes {}) }
+
+// Whether any file of a database is there, apart from the one that a killed `create` leaves.
+fn has_database(folder: io.Folder) -> Bool {
+  folder.exists("catalog")
+    or (folder.exists("outcomes") and folder.read("outcomes") != first_outcomes())
+    or (folder.exists("pages") and folder.list_names("pages").any(is_page_name))
 }
 
 // Reads the whole database, and keeps other runs out until it's dropped.
@@ -57,7 +63,7 @@ pub fn open(path: Path) -> Database {
   }
 
   held = lock(folder)
-  if not folder.exists("catalog") { fail Problem.no_database }
+  if not has_database(folder) { fail Problem.no_database }
 
   // A killed run may have replaced a file without syncing its name. If we built on that, a power
   // cut could bring back an unfrozen page after its outcomes had been trimmed.
@@ -77,6 +83,11 @@ fn lock(folder: io.Folder) -> io.Lock {
 }
 
 fn page_name(table: Int, page: Int) -> Text { "{table}.{page}" }
+
+fn is_page_name(name: Str) -> Bool {
+  (table, some(page)) = name.cut('.') else return false
+  table.parse_digits(10) is not none and page.parse_digits(10) is not none
+}
 
 fn read_file<T: Bytes<Anywhere> + Owned>(folder: io.Folder, name: Str) -> T {
   formats.decode<T>(name, folder.read(name)) else fail Problem.damaged(name)

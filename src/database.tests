@@ -81,11 +81,7 @@ test "damage is reported, and never read as an empty page or a rollback" {
   Fs.files["db/{name}"][5] ^= 1
   expect open("db") fails Problem.damaged(file) and file == name
   io.Folder.open_to_edit("db").remove(name)
-  if name == "catalog" {
-    expect open("db") fails Problem.no_database
-  } else {
-    expect open("db") fails io.Error { reason: :missing, .. }
-  }
+  expect open("db") fails io.Error { reason: :missing, .. }
 }
 
 test "a page from before its outcomes were trimmed is refused" {
@@ -157,6 +153,13 @@ test "whichever files are lost, a database can be made exactly when nothing is l
     if left.size < 4 { expect open("db") fails io.Error { reason: :missing, .. } }
     expect left.all(((name, contents)) => folder.read(name) == contents)
   }
+}
+
+test "other people's files don't count as pages" {
+  io.make_folders("db/pages")
+  io.save("db/pages/{each("index.html", "1.txt", "v1.2", "12")}", "mine")
+  expect open("db") fails Problem.no_database
+  create("db", 4, 1)
 }
 
 test "a database is made once, and opened by one run at a time" {
