@@ -1,7 +1,7 @@
 // These tests run the real main on a simulated machine.
 import server/scenarios {
   CommandResult, becomes_true, check_all_or_nothing, check_concurrent, main_host, power_loss,
-  run_command, start_command, wait, write_file,
+  read_file_bytes, run_command, start_command, wait, write_file,
 }
 
 // Runs a scene on a new database, with a 4-bit counter, two rows to a page and the table t.
@@ -339,6 +339,20 @@ test "a database that has lost files isn't taken for an empty folder" with scena
       == CommandResult { exit_code: 3, stderr: "wrapdb: that folder has a database already\n" }
     expect run_command("run db")
       == CommandResult { exit_code: 3, stderr: "wrapdb: \"db/catalog\": no such file or folder\n" }
+  })
+}
+
+test "a page from an older copy can't give a key a second row" with scenarios {
+  with_database(() => {
+    expect run_command("run db", input: "put t a 1\nput t b 1\nfreeze").exit_code == 0
+    stale = read_file_bytes("db/pages/0.0") else panic("it was saved")
+    expect run_command("run db", input: "put t a 2\nfreeze").exit_code == 0
+
+    write_file("db/pages/0.0", stale)
+    expect run_command("run db", input: "scan t\ndelete t a\nscan t") == CommandResult {
+      exit_code: 3,
+      stderr: "wrapdb: the pages of table t don't belong together, since a key has two rows\n",
+    }
   })
 }
 
