@@ -4,7 +4,7 @@ import ./ledger { Ledger }
 import ./page { Page, Sweep }
 import ./ring { Stamp }
 import ./transaction { Transaction }
-import ./version { Version, seen_row }
+import ./version { Version, committed_row, seen_row }
 
 pub type PageRows = Int where it >= 1
 
@@ -51,6 +51,20 @@ pub spec fn Table.is_tracked(self, ledger: Ledger) -> Bool {
   every page in @pages { page.is_tracked(ledger) }
 }
 
+spec fn committed_key(pages: [Page], place: Place, ledger: Ledger) -> Text? {
+  (try committed_row(slot_at(pages, place), ledger)).0
+}
+
+spec fn has_one_row_per_key(pages: [Page], ledger: Ledger) -> Bool {
+  every first: Place {
+    every second: Place {
+      if first != second and committed_key(pages, first, ledger) is some(key) {
+        committed_key(pages, second, ledger) != key
+      }
+    }
+  }
+}
+
 pub fn Table.new(name: Str, page_rows: PageRows) -> Table { Table { name, page_rows } }
 
 // The table after a restart. No snapshot is open, and every later one sees at least what's
@@ -61,7 +75,9 @@ pub fn Table.restore(
   take pages: List<Page>,
   ledger: Ledger,
 ) -> Table {
+  proved require every page in pages { page.is_tracked(ledger) }
   claim result.name == name and result.pages == old pages
+  claim has_one_row_per_key(old pages, ledger)
 
   reader = Transaction.begin(ledger)
   var index = Map<Text, List<Place>>(), pages_with_room = SortedSet<Int>()
