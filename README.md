@@ -115,5 +115,6 @@ so they don't rule out a panic. A *row* below is one version of a key, in one sl
   rest of the reports, and the script's syntax.
 
 ## What's checked at run time
-Each file's checksum is checked when a database is opened, and so is that every stamp fits the
-outcomes. That can't catch every mix of files from different backups, so copy the folder as a whole.
+When a database is opened, it's checked that each file's checksum is right, that every stamp fits the
+outcomes, and that no key has two committed rows. That can't catch every mix of files from different
+backups, so copy the folder as a whole.

@@ -18,7 +18,12 @@ import ./page { Page }
 import ./ring { Bits, Ring, Stamp }
 import ./tables { PageRows, Table }
 
-pub type Problem = already_exists | no_database | in_use | damaged(file: Text)
+pub type Problem =
+  | already_exists
+  | no_database
+  | in_use
+  | damaged(file: Text)
+  | mixed_pages(table: Text)
 
 pub unique type Database {
   pub engine: Engine,
@@ -123,7 +128,9 @@ fn read_engine(folder: io.Folder, catalog: Catalog, outcomes: Outcomes) -> Engin
       pages.push(read_page(folder, "pages/{page_name(table_number, number)}", edit ledger))
     }
 
-    tables.push(Table.restore(entry.name, catalog.page_rows, pages, ledger))
+    restored = Table.restore(entry.name, catalog.page_rows, pages, ledger)
+      else fail Problem.mixed_pages(entry.name)
+    tables.push(restored)
   }
 
   Engine.restore(ledger, catalog.page_rows, tables)

@@ -76,6 +76,8 @@ fn describe(problem: Problem) -> Text {
     :no_database => "that folder has no database, so run `wrapdb init` first"
     :in_use => "the database is in use by another run"
     :damaged(file) => "the database's file {file} is damaged, or doesn't belong with the others"
+    :mixed_pages(table) =>
+      "the pages of table {table} don't belong together, since a key has two rows"
   }
 }
 

@@ -68,29 +68,58 @@ spec fn has_one_row_per_key(pages: [Page], ledger: Ledger) -> Bool {
 pub fn Table.new(name: Str, page_rows: PageRows) -> Table { Table { name, page_rows } }
 
 // The table after a restart. No snapshot is open, and every later one sees at least what's
-// committed now, so the index needs only the versions that are visible now.
+// committed now, so the index needs only the versions that are visible now. Returns none if a key
+// has two of those, which no kill can explain.
 pub fn Table.restore(
   name: Str,
   page_rows: PageRows,
   take pages: List<Page>,
   ledger: Ledger,
-) -> Table {
+) -> Table? {
   proved require every page in pages { page.is_tracked(ledger) }
-  claim result.name == name and result.pages == old pages
-  claim has_one_row_per_key(old pages, ledger)
+  claim if result is some(table) { table.name == name and table.pages == old pages }
+  claim (result is not none) == has_one_row_per_key(old pages, ledger)
 
   reader = Transaction.begin(ledger)
   var index = Map<Text, List<Place>>(), pages_with_room = SortedSet<Int>()
   for number, page in pages {
+    invariant indexes_rows_before(Place { page: number, slot: 0 }, index, pages, ledger)
+
     if page.free_slot(page_rows) is not none { _ = pages_with_room.add(number) }
     for slot, contents in page.slots {
+      invariant indexes_rows_before(Place { page: number, slot }, index, pages, ledger)
+
       if contents is some(version) and version.is_visible(reader, ledger) {
+        if index.has(version.key) { return none }
         index[version.key] = [Place { page: number, slot }]
       }
     }
   }
 
   Table { name, page_rows, pages, index, pages_with_room }
+}
+
+// Whether the index has the place of each committed row that comes before `end`, and nothing else.
+spec fn indexes_rows_before(
+  end: Place,
+  index: Map<Text, List<Place>>,
+  pages: [Page],
+  ledger: Ledger,
+) -> Bool {
+  (every key, places in index {
+    places.size == 1
+      and is_before(places[0], end)
+      and committed_key(pages, places[0], ledger) == key
+  })
+    and every place: Place {
+      if is_before(place, end) and committed_key(pages, place, ledger) is some(key) {
+        index.get(key) is some(places) and places.first() == place
+      }
+    }
+}
+
+spec fn is_before(a: Place, b: Place) -> Bool {
+  a.page < b.page or (a.page == b.page and a.slot < b.slot)
 }
 
 pub fn Table.mark_saved(edit self) { @unsaved_pages.clear() }
