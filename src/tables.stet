@@ -14,7 +14,7 @@ pub type Table {
   pub readonly name: Text,
   page_rows: PageRows,
   pub readonly pages: List<Page> = [],
-  index: Map<Text, List<Place>> = Map(),  // Each key's versions, the oldest first.
+  index: Map<Text, List<Place>> = Map(),  // Each key's versions that matter, the oldest first.
   pages_with_room: SortedSet<Int> = SortedSet.new(),
   pub readonly unsaved_pages: Set<Int> = Set(),
 }
@@ -203,8 +203,15 @@ pub fn Table.insert(edit self, key: Str, value: Str, creator: Stamp, ledger: Led
   slot = page.free_slot(@page_rows) else panic("the page is listed as having room")
   page.insert(slot, key, value, creator, ledger)
   if page.free_slot(@page_rows) is none { _ = @pages_with_room.remove(number) }
-  @index.get_or_insert(key, []).push(Place { page: number, slot })
   _ = @unsaved_pages.add(number)
+
+  // Nobody can see a version that its own creator deleted, and the new one conflicts with the same
+  // writers. Dropping it keeps a lookup to one version for each transaction.
+  supersedes =
+    @newest_where(key, _ => true) is some(last) and @version_at(last).is_undone_by(creator)
+  edit places = @index.get_or_insert(key, [])
+  if supersedes { _ = places.pop() }
+  places.push(Place { page: number, slot })
 }
 
 pub fn Table.mark_deleted(edit self, place: Place, deleter: Stamp, ledger: Ledger) {

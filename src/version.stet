@@ -29,6 +29,11 @@ pub spec fn Version.is_new_from(self, stamp: Stamp) -> Bool {
   @creator is :stamped(creator) and creator == stamp and @deleter is none
 }
 
+// Whether this transaction both created it and deleted it.
+pub fn Version.is_undone_by(self, stamp: Stamp) -> Bool {
+  @creator is :stamped(creator) and creator == stamp and @deleter == stamp
+}
+
 pub fn Version.is_creation_seen(self, reader: Transaction, ledger: Ledger) -> Bool {
   match @creator {
     :frozen => true
