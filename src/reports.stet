@@ -42,11 +42,12 @@ fn table_summary(table: Table, ledger: Ledger) -> Text {
 // The session that needs the oldest number comes first.
 fn session_summaries(engine: Engine) -> List<Text> {
   ledger = engine.ledger
-  var sessions = engine.sessions.entry_list()
-  sessions.sort_by(entry => (ledger.position(entry.value.floor), entry.key[..]))
-  sessions.map(entry => {
-    role = if entry.value.number is some(stamp) { "writing as {stamp}" } else { "reading" }
-    "session {entry.key}: {role}, needs outcomes from {aged(entry.value.floor, ledger)}"
+  var names = engine.sessions.keys()
+  names.sort_by(name => (ledger.position(engine.sessions[name].floor), name[..]))
+  names.map(name => {
+    transaction = engine.sessions[name]
+    role = if transaction.number is some(stamp) { "writing as {stamp}" } else { "reading" }
+    "session {name}: {role}, needs outcomes from {aged(transaction.floor, ledger)}"
   })
 }
 
