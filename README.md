@@ -84,7 +84,7 @@ so they don't rule out a panic. A *row* below is one version of a key, in one sl
 - A write touches only its own key in its own table, and the writer then sees the value that it put.
   If the engine refuses a write, that changes nothing.
 - A scan gives all the rows that its session sees, and no others. A value that `get` gives is one that
-  its session sees under that key.
+  its session sees under that key. The engine refuses neither if the session and the table exist.
 
 **Freezing**
 - A row is frozen only if it was committed and every open snapshot sees its creation.

@@ -189,7 +189,13 @@ pub fn Engine.finish(edit self, session: Str, commits: Bool) -> Stamp? {
   transaction.number
 }
 
+// A read needs no headroom, and conflicts with nobody.
+spec fn Engine.can_read(self, session: Str, table_name: Str) -> Bool {
+  @sessions.has(session) and @tables.any(table => table.name == table_name)
+}
+
 pub fn Engine.get(self, session: Str, table_name: Str, key: Str) -> Text? {
+  claim succeeds == @can_read(session, table_name)
   claim if succeeds and result is some(value) {
     @table_number(table_name) returns target and any place: Place {
       seen_row(@tables[target].slot(place), @sessions[session], @ledger) is some(row)
@@ -204,6 +210,7 @@ pub fn Engine.get(self, session: Str, table_name: Str, key: Str) -> Text? {
 }
 
 pub fn Engine.scan(self, session: Str, table_name: Str) -> List<(Text, Text)> {
+  claim succeeds == @can_read(session, table_name)
   claim if succeeds {
     @table_number(table_name) returns target and every row: (Text, Text) {
       result.has(row) == @tables[target].shows(row, @sessions[session], @ledger)
