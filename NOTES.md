@@ -28,6 +28,7 @@ SPEC.md is a short brief. These are the choices that its owner is likeliest to w
   that already have a number go on.
 - Automatic freezing runs before a write, once a quarter of the counter is in use. It prints nothing,
   and skips pages whose stamps are all within the last eighth.
+- `freeze N` takes equally old pages in the order that their tables were made, and then by number.
 - Freezing a page also removes the versions on it that nobody can see. Their slots are used again,
   and a table never loses pages.
 - `status` names a session as soon as its snapshot is behind the counter, however much headroom is

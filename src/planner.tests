@@ -30,6 +30,17 @@ test "pages are chosen by age, across tables, and young ones are left alone" {
   expect freezable_pages(engine) == [id(1, 0), id(0, 0), id(1, 1), id(0, 1)]
 }
 
+test "equally old pages go by table, and then by number" {
+  var engine = two_tables()
+  engine.begin("writer")
+  for key in ["a", "b"] {
+    for table in ["u", "t"] { _ = engine.write("writer", table, key, "1") }
+  }
+
+  _ = engine.finish("writer", true)
+  expect freezable_pages(engine) == [id(0, 0), id(0, 1), id(1, 0), id(1, 1)]
+}
+
 test "on a wider counter, freezing is still due at a quarter, and leaves the last eighth" {
   (bits, quarter) = each((5, 8), (8, 64))
   var engine = two_tables(bits)
