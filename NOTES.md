@@ -8,6 +8,11 @@ SPEC.md is a short brief. These are the choices that its owner is likeliest to w
   are refused until it ends. It's never ended by force.
 - **Which isolation do sessions get?** Snapshot isolation. A script can't wait, so the second
   writer of a key is refused at once.
+- **Must a mix of files from different times be refused?** Only some are. An older copy of a frozen
+  page can lose rows, or bring deleted ones back, without a word. Catching them all needs a new
+  format, in which each commit records a version for every page.
+- **Should open sessions or the size of a page be limited?** Neither is. Tens of thousands of open
+  writers take a gigabyte, and pages of 100,000 rows make writes slow.
 
 ## Rules that must always hold
 1. A committed row never disappears because the counter wrapped, and a deleted or rolled back one

@@ -61,8 +61,13 @@ a freeze, and a stamp's *age* is how many numbers have been given out from it on
 ## How it works
 Start with src/ring.stet for the numbers, src/engine.stet for freezing, and src/database.stet for the
 files. A run holds the whole database in memory, about 250 MB for a million short rows, and rewrites
-only the pages that changed. Each snapshot lists the writers that were open, so the most that there
-can be, 32,767 at once, take 2 GB.
+only the pages that changed.
+
+- Each snapshot lists the writers that were open. The most that there can be, 32,767 at once, take
+  1 GB, and each session that begins then takes 64 KB more.
+- A write may go through every slot of its page, so keep `--page-rows` to a few thousand.
+- Reading a key goes through the versions that are newer than the session's snapshot or were rolled
+  back, which is at most one for each number in use.
 
 ## What's proved
 The proofs are about the database in memory and the order of its saves. They cover calls that return,
@@ -111,10 +116,12 @@ so they don't rule out a panic. A *row* below is one version of a key, in one sl
   are refused as conflicts. Replies are compared with a model whose numbers never wrap, with
   automatic freezing on and off. So are the headroom and the blockers' names in reports and refusals.
 - How early freezing is due, which pages it leaves alone or takes first, and that slots are used again.
+- How many versions a read goes through, and that `init` keeps what's left of a database.
 - That each statement makes the right calls of the engine, what a session may do after a refusal, the
   rest of the reports, and the script's syntax.
 
 ## What's checked at run time
 When a database is opened, it's checked that each file's checksum is right, that every stamp fits the
 outcomes, and that no key has two committed rows. That can't catch every mix of files from different
-backups, so copy the folder as a whole.
+backups, and a copy that's made during a run is such a mix. So copy the folder as a whole, while no
+run has it open. On Linux, `flock data cp -r data backup` waits for that, and keeps runs out.
