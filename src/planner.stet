@@ -50,6 +50,7 @@ fn pages_before(cutoff: Stamp, engine: Engine) -> List<PageId> {
         covers(chosen, at, engine.tables[at].pages, cutoff, engine.ledger)
       }
 
+      // The earlier tables are covered, and so is this one as far as this page.
       invariant covers(chosen, table_number, table.pages[..number], cutoff, engine.ledger)
 
       if page.oldest is some(stamp) and engine.ledger.ring.precedes(stamp, cutoff) {

@@ -83,8 +83,6 @@ pub fn Table.restore(
   reader = Transaction.begin(ledger)
   var index = Map<Text, List<Place>>(), pages_with_room = SortedSet<Int>()
   for number, page in pages {
-    invariant indexes_rows_before(Place { page: number, slot: 0 }, index, pages, ledger)
-
     if page.free_slot(page_rows) is not none { _ = pages_with_room.add(number) }
     for slot, contents in page.slots {
       invariant indexes_rows_before(Place { page: number, slot }, index, pages, ledger)
@@ -242,7 +240,6 @@ pub fn Table.freeze(edit self, numbers: [Int], horizon: Stamp, ledger: Ledger) -
   var sweep = Sweep {}
   for number in numbers {
     invariant @is_tracked(ledger) and @is_frozen_form_of(old self, horizon, ledger)
-    invariant identical(@index, old @index)
     invariant every key, places in @index {
       every place in places {
         is_indexed(key, place, @pages) or (is_emptied(place, @pages) and sweep.removed.has(key))
