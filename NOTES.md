@@ -1,18 +1,8 @@
 # Notes
 
 ## Open questions
-SPEC.md is a short brief. These are the choices that its owner is likeliest to want changed.
-
-- **How small is the counter?** It's chosen when a database is made, from 4 to 16 bits.
-- **What happens to a session that prevents freezing?** Nothing. It's named in reports, and writers
-  are refused until it ends. It's never ended by force.
-- **Which isolation do sessions get?** Snapshot isolation. A script can't wait, so the second
-  writer of a key is refused at once.
-- **Must a mix of files from different times be refused?** Only some are. An older copy of a frozen
-  page can lose rows, or bring deleted ones back, without a word. Catching them all needs a new
-  format, in which each commit records a version for every page.
-- **Should open sessions or the size of a page be limited?** Neither is. Tens of thousands of open
-  writers take a gigabyte, and pages of 100,000 rows make writes slow.
+- **Should a `put` or `delete` that's refused still start a freeze that's due?** It always has, and
+  one in a protected session does too. Only `status`, `pages` and `freeze` can tell.
 
 ## Rules that must always hold
 1. A committed row never disappears because the counter wrapped, and a deleted or rolled back one
@@ -25,10 +15,19 @@ SPEC.md is a short brief. These are the choices that its owner is likeliest to w
 5. An outcome is trimmed only when no page and no open session needs it.
 6. With automatic freezing on, a writer runs out of numbers only while an open session prevents
    freezing, and the report names that session.
+7. With a limit set and automatic freezing on, a writer runs out of numbers only while a protected
+   session is in the way.
+8. A session is ended by force only by `end`, or by reaching the limit while it isn't protected.
+9. An ended transaction leaves no write behind and never reads again, and ending it changes nothing
+   that another session reads.
 
 ## Other rules that a user would notice
 - A snapshot is taken at `begin`. A transaction gets its number at its first write, so readers use
   none, though their snapshots hold freezing back.
+- Sessions get snapshot isolation. A script can't wait, so the second writer of a key is refused at
+  once.
+- A session needs outcomes from the oldest number that was running when it began and hasn't since
+  been rolled back, or else from the number that was next. Its age is that number's.
 - At most half the counter, less one, is in use at once. With no headroom, reads, freezes and writers
   that already have a number go on.
 - Automatic freezing runs before a write, once a quarter of the counter is in use. It prints nothing,
@@ -40,7 +39,21 @@ SPEC.md is a short brief. These are the choices that its owner is likeliest to w
   left. If several need the same oldest number, it names them all. Its lines for the sessions begin
   with the one that needs the oldest number, and ties go by name.
 - Any refusal in a session rolls back its whole transaction. Its later statements are refused, even
-  a `begin`, up to its `commit` or `rollback`.
+  a `begin`, up to its `commit` or `rollback`. So are those of a session that was ended.
+- Ending a session freezes nothing, and doesn't make the exit code 1, though a later refused
+  statement does. `end` is refused if the session has no open transaction, even one that was rolled
+  back and still awaits its `commit` or `rollback`.
+- The warning age and the limit are each off, as they are at first, or from 2 to the largest
+  headroom. Other digits are refused, however many, and anything else is a bad line. Either age may
+  be the larger. They're kept in the database, and `status` shows them while either is on.
+- After every statement, and each number that `burn` uses, the open sessions are checked in the order
+  that they began, each at the age that it has by then. One that has reached the limit is ended,
+  unless it's protected. Otherwise one that has reached the warning age is warned. Those lines follow
+  the statement's reply, and `--manual-freeze` makes no difference.
+- A transaction is warned at most once, even if the warning age changes. It isn't warned while its
+  age comes from a writer that was running when it began and is still open.
+- A protected session is refused any `put` or `delete`, even of a missing row or table. It's warned,
+  `end` ends it, and it holds freezing back as any reader does.
 - Deleting a row that the transaction can't see isn't a write, and is never refused as a conflict.
 - `create` isn't part of a transaction. Open sessions see the new table at once, and it's empty.
 - Sessions that are open when a script ends are rolled back, in order of name. A line that can't be
