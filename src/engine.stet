@@ -185,8 +185,16 @@ pub fn Engine.finish(edit self, session: Str, commits: Bool) -> Stamp? {
   }
 
   transaction = @sessions.swap_remove(session) else fail Refusal.not_open
-  if transaction.number is some(stamp) { @ledger.finish(stamp, commits) }
-  transaction.number
+  stamp = try transaction.number
+  @ledger.finish(stamp, commits)
+  if not commits {
+    first_unfinished = @ledger.first_unfinished()
+    for _, edit other in @sessions {
+      if other.floor == stamp { other.raise_floor(first_unfinished, @ledger) }
+    }
+  }
+
+  stamp
 }
 
 // A read needs no headroom, and conflicts with nobody.

@@ -142,3 +142,38 @@ test "work that was rolled back stays undone when its number commits on a later 
     _ = engine.freeze([])
   }
 }
+
+test "a session needs the oldest writer that it began beside and that wasn't rolled back" {
+  var engine = small_engine()
+  for _ in 0..each(0, 14) {
+    engine.commit_write("old", "1")
+    _ = engine.freeze_pages([0])
+  }
+
+  writers: List<Text> = ["a", "b", "c"]
+  var numbers = List<Stamp>()
+  for name in writers {
+    engine.begin(name)
+    _ = engine.write(name, "t", name, "1")
+    numbers.push(engine.writer_number(name))
+  }
+
+  engine.commit_write("old", "2")
+  engine.begin("ann")
+  next = engine.ledger.next()
+  engine.begin("late")
+  _ = engine.writer_number("late")
+  _ = engine.finish("late", false)
+
+  for at in each([0, 1, 2], [0, 2, 1], [1, 0, 2], [1, 2, 0], [2, 0, 1], [2, 1, 0]) {
+    commits = each(true, false)
+    stamp = engine.finish(writers[at], commits)
+    if not commits { numbers.retain(number => stamp != number) }
+    expect engine.sessions["ann"].floor == (numbers.first() else next)
+
+    _ = engine.freeze_pages(List.filled_by(engine.tables[0].pages.size, page => page))
+    expect engine.seen_by("ann") == "old=2"
+  }
+
+  expect engine.ledger.oldest == (numbers.first() else next)
+}

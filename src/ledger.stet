@@ -10,7 +10,7 @@ pub type Ledger {
   // An entry for each number in use, from `oldest` on. One that's false and isn't running has been
   // rolled back, so a restart rolls back whatever was running without having to write anything.
   pub readonly committed: List<Bool> = [],
-  pub readonly running: List<Stamp> = [],
+  pub readonly running: List<Stamp> = [],  // The oldest comes first.
   // How many times `oldest` has passed zero. Only reports use it.
   pub readonly laps: Int = 0,
 } where ring.has(oldest) and committed.size <= ring.capacity()

@@ -199,6 +199,40 @@ test "an open session stops writers in time, and is named" with scenarios {
   with_database(() => check(transcript, exit_code: 1))
 }
 
+test "a session doesn't keep the age of a writer that was rolled back" with scenarios {
+  (ending, reply, exit_code) = each(
+    ("w: rollback", "w: rolled back as 0", 0),
+    ("w: get u a", "w: refused: no such table; rolled back", 1),
+  )
+  transcript = """
+    > w: begin
+    w: began
+    > w: put t a 1
+    w: put a
+    > burn 2
+    burned 2
+    > r: begin
+    r: began
+    > burn 4
+    burned 4
+    > {ending}
+    {reply}
+    > status
+    headroom: 0 of 7, or 3 after a freeze
+    blocked by: r, at 3 (age 4)
+    counter: next 7 of 0..15, wrapped 0 times
+    outcomes: 7 kept, from 0
+    table t: 1 page, 1 unfrozen, oldest stamp 0 (age 7)
+    session r: reading, needs outcomes from 3 (age 4)
+    > put t a 2
+    put a, committed as 7
+    > r: get t a
+    r: no row a
+    r: rolled back, since the script ended
+    """
+  with_database(() => check(transcript, exit_code))
+}
+
 test "freezing by hand takes the oldest pages first" with scenarios {
   transcript = """
     > put t a 1

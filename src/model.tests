@@ -7,7 +7,8 @@ type Session {
   rows: Map<Row, Text>,
   written: Set<Row> = Set(),
   written_by_others: Set<Row> = Set(),  // by transactions that committed after this one began
-  first_unseen: Int,
+  running_at_start: List<Int>,
+  next_at_start: Int,
   number: Int? = none,
 }
 
@@ -18,6 +19,7 @@ pub type Model {
   first_kept: Int?,
   rows: Map<Row, Text> = Map(),
   next: Int = 0,
+  rolled_back: Set<Int> = Set(),
   sessions: Map<Text, Session> = Map(),
 }
 
@@ -34,9 +36,17 @@ pub fn Model.is_open(self, name: Str) -> Bool { @sessions.has(name) }
 pub fn Model.restart(edit self) { @sessions.clear() }
 
 pub fn Model.begin(edit self, name: Str) {
-  first_unseen = @sessions.values().filter_map(session => session.number).min() else @next
-  @sessions[name] = Session { rows: @rows, first_unseen }
+  running_at_start = @sessions.values().filter_map(session => session.number)
+  @sessions[name] = Session { rows: @rows, running_at_start, next_at_start: @next }
 }
+
+// The number from which a session needs outcomes.
+fn Model.first_needed(self, session: Session) -> Int {
+  session.running_at_start.filter(number => not @rolled_back.has(number)).min()
+    else session.next_at_start
+}
+
+pub fn Model.age(self, name: Str) -> Int { @next - @first_needed(@sessions[name]) }
 
 // Returns the transaction's number as a user sees it.
 pub fn Model.finish(edit self, name: Str, commits: Bool) -> Int? {
@@ -53,7 +63,9 @@ pub fn Model.finish(edit self, name: Str, commits: Bool) -> Int? {
     }
   }
 
-  (try session.number) % @counter_size
+  number = try session.number
+  if not commits { _ = @rolled_back.add(number) }
+  number % @counter_size
 }
 
 pub fn Model.get(self, name: Str, row: Row) -> Text? { @sessions[name].rows.get(row) }
@@ -100,7 +112,7 @@ pub fn Model.freeze(edit self, page_ages: [Int], max_pages: Int?) -> (Int, Int?)
 }
 
 fn Model.oldest_in_question(self) -> Int {
-  @sessions.values().map(session => session.first_unseen).min() else @next
+  @sessions.values().map(session => @first_needed(session)).min() else @next
 }
 
 // How many more numbers can be given out before one would be half the counter from `oldest`.
@@ -115,6 +127,6 @@ pub fn Model.blockers(self) -> Text {
   if oldest == @next { return "nobody" }
   @sessions.keys()
     .sorted()
-    .filter(name => name != "" and @sessions[name].first_unseen == oldest)
+    .filter(name => name != "" and @first_needed(@sessions[name]) == oldest)
     .join(", ")
 }

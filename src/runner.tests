@@ -142,7 +142,12 @@ fn Trial.check_everything(edit self) {
   expect status.lines()[1].cut_text(", at ").0 == "blocked by: {@model.blockers()}"
 
   for name in session_names {
-    if @model.is_open(name) { @check_reads(name) }
+    if not @model.is_open(name) { continue }
+    expect status.lines().any(line => {
+      line.starts_with("session {name}: ") and line.ends_with("(age {@model.age(name)})")
+    })
+
+    @check_reads(name)
   }
 
   @begin_or_end("newcomer")

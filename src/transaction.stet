@@ -3,8 +3,9 @@ import ./ledger { Ledger }
 import ./ring { Stamp }
 
 pub type Transaction {
-  // Everything before `floor` had finished when the snapshot was taken, and nothing from `ceiling`
-  // on had begun to write. `running` lists those in between that hadn't finished.
+  // Everything before `floor` had finished when the snapshot was taken, or has been rolled back
+  // since, and nothing from `ceiling` on had begun to write. `running` lists those in between that
+  // hadn't finished, the newest first.
   pub readonly floor: Stamp,
   pub readonly ceiling: Stamp,
   pub readonly running: List<Stamp>,
@@ -37,7 +38,21 @@ pub fn Transaction.begin(ledger: Ledger) -> Transaction {
     if ledger.holds(stamp) { result.sees(stamp, ledger) == ledger.is_committed(stamp) }
   }
 
-  Transaction { floor: ledger.first_unfinished(), ceiling: ledger.next(), running: ledger.running }
+  running = ledger.running.reversed()
+  Transaction { floor: running.last() else ledger.next(), ceiling: ledger.next(), running }
+}
+
+// Moves the floor past the writers that have been rolled back. Nobody sees their work, so the
+// snapshot has no need of their outcomes. The caller finds `first_unfinished` once for all
+// sessions, since asking whether each number is running would go through all the writers again.
+pub fn Transaction.raise_floor(edit self, first_unfinished: Stamp, ledger: Ledger) {
+  while @running.last() is some(stamp)
+      and stamp != first_unfinished
+      and not ledger.is_committed(stamp) {
+    _ = @running.pop()
+  }
+
+  @floor = @running.last() else @ceiling
 }
 
 // Whether this transaction sees the work of the one with this stamp.
