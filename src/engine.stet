@@ -150,6 +150,9 @@ fn Engine.transaction(self, session: Str) -> read Transaction {
   @sessions.get(session) else fail Refusal.not_open
 }
 
+// How many numbers have been given out since the oldest that the session needs.
+pub fn Engine.age(self, session: Str) -> Int { @ledger.age(@transaction(session).floor) }
+
 pub fn Engine.begin(edit self, session: Str) {
   claim fails == (old @sessions).has(session)
   claim if succeeds {

@@ -202,6 +202,7 @@ test "an open session stops writers in time, and is named" with scenarios {
 test "a session doesn't keep the age of a writer that was rolled back" with scenarios {
   (ending, reply, exit_code) = each(
     ("w: rollback", "w: rolled back as 0", 0),
+    ("end w", "w: ended at age 7; rolled back", 0),
     ("w: get u a", "w: refused: no such table; rolled back", 1),
   )
   transcript = """
@@ -231,6 +232,47 @@ test "a session doesn't keep the age of a writer that was rolled back" with scen
     r: rolled back, since the script ended
     """
   with_database(() => check(transcript, exit_code))
+}
+
+test "ending a session isn't a refusal, but any later statement except a rollback is"
+    with scenarios {
+  statement = each("rollback", "commit", "begin", "get t a", "scan t", "put t b 1", "delete t a")
+  (reply, exit_code) = if statement == "rollback" {
+    ("rolled back", 0)
+  } else {
+    ("refused: the transaction was rolled back", 1)
+  }
+
+  transcript = """
+    > ann: begin
+    ann: began
+    > ann: put t a 1
+    ann: put a
+    > end ann
+    ann: ended at age 1; rolled back
+    > ann: {statement}
+    ann: {reply}
+    > scan t
+    0 rows in t
+    """
+  with_database(() => check(transcript, exit_code))
+}
+
+test "only an open transaction can be ended" with scenarios {
+  transcript = """
+    > ann: begin
+    ann: began
+    > end ann
+    ann: ended at age 0; rolled back
+    > end {each("ann", "bob")}
+    refused: no transaction is open
+    > ann: rollback
+    ann: rolled back
+    > bob: begin
+    bob: began
+    bob: rolled back, since the script ended
+    """
+  with_database(() => check(transcript, exit_code: 1))
 }
 
 test "freezing by hand takes the oldest pages first" with scenarios {

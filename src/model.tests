@@ -68,6 +68,12 @@ pub fn Model.finish(edit self, name: Str, commits: Bool) -> Int? {
   number % @counter_size
 }
 
+pub fn Model.end(edit self, name: Str) -> Text {
+  line = "{name}: ended at age {@age(name)}; rolled back"
+  _ = @finish(name, false)
+  line
+}
+
 pub fn Model.get(self, name: Str, row: Row) -> Text? { @sessions[name].rows.get(row) }
 
 pub fn Model.write(edit self, name: Str, row: Row, value: Text?) {

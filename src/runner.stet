@@ -12,8 +12,8 @@ const unnamed = ""
 pub unique type Runner {
   database: Database,
   freezes_automatically: Bool,
-  // Sessions that were rolled back by a refusal, and that the script hasn't ended yet. A script
-  // can't react to a refusal, so the rest of such a transaction is refused too.
+  // Sessions that were rolled back by a refusal or by force, and that the script hasn't finished
+  // yet. A script can't react to either, so the rest of such a transaction is refused.
   failed: Set<Text> = Set(),
   pub readonly replies: Text = "",  // These are held back until their work is durable.
   pub readonly has_refused: Bool = false,
@@ -103,6 +103,7 @@ fn Runner.carry_out(edit self, statement: Statement) -> Text {
       engine = @database.engine
       reports.pages(engine.tables[engine.table_number(table)], engine.ledger)
     }
+    :end(session) => @end(session)
   }
 }
 
@@ -201,6 +202,14 @@ fn Runner.freeze_if_due(edit self) {
   }
 }
 
+// Rolls back a session by force, and returns the line that says so.
+fn Runner.end(edit self, session: Str) -> Text {
+  age = @database.engine.age(session)
+  @roll_back(session)
+  _ = @failed.add(session)
+  "{session}: ended at age {age}; rolled back"
+}
+
 // Rolls back the session's transaction, if it has one, and returns the reply.
 fn Runner.refuse(edit self, session: Str, refusal: Refusal) -> Text {
   @has_refused = true
@@ -235,6 +244,7 @@ fn Runner.explain(self, refusal: Refusal) -> Text {
 
 fn Runner.run_in_failed(edit self, session: Str, step: Step) {
   if step is :commit | :rollback { _ = @failed.swap_remove(session) }
+  if step is not :rollback { @has_refused = true }
   @reply(
     session,
     if step is :rollback { "rolled back" } else { "refused: the transaction was rolled back" },

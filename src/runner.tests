@@ -42,6 +42,23 @@ fn Trial.begin_or_end(edit self, name: Str) {
   expect @send("{name}: {word}") == "{name}: {verb}{rest}"
 }
 
+fn Trial.end(edit self, name: Str) {
+  reply = @send("end {name}")
+  if not @model.is_open(name) {
+    expect reply == "refused: no transaction is open"
+    return
+  }
+
+  expect reply == @model.end(name)
+  @finish_ended(name)
+}
+
+// A session that was ended can't read, and a rollback frees its name.
+fn Trial.finish_ended(edit self, name: Str) {
+  expect @send("{name}: get t a") == "{name}: refused: the transaction was rolled back"
+  expect @send("{name}: rollback") == "{name}: rolled back"
+}
+
 // Puts or deletes a row, in this session or, if that isn't open, in a transaction of its own.
 fn Trial.write(edit self, chosen: Str) {
   row = Row { table: @pick(table_names), key: @pick(keys) }
@@ -192,6 +209,7 @@ fn run_trial(
       0 => trial = restart(trial)
       1..=7 => trial.freeze()
       8..=10 => trial.burn()
+      11 => trial.end(trial.pick(session_names))
       else => trial.write(trial.pick(writer_names))
     }
 

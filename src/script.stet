@@ -16,6 +16,7 @@ pub type Statement =
   | freeze(max_pages: Int?)
   | status
   | pages(table: Text)
+  | end(session: Text)
 
 pub spec fn Statement.has_proper_name(self) -> Bool {
   if self is :in_session(session, _) { not session.is_empty() }
@@ -78,6 +79,7 @@ fn parse_upkeep(text: Str) -> Statement? {
     ["freeze", count] => :freeze(parse_count(count))
     ["status"] => :status
     ["pages", table] => :pages(table)
+    ["end", session] => :end(session)
     else => none
   }
 }

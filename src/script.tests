@@ -10,6 +10,8 @@ expect parse("freeze") == Statement.freeze(none)
 expect parse("freeze 2") == Statement.freeze(2)
 expect parse("status") == Statement.status
 expect parse("pages t") == Statement.pages("t")
+expect parse("end ann") == Statement.end("ann")
+expect parse("end: begin") == Statement.in_session("end", :begin)
 
 expect parse([0xff]) fails :not_utf8
 expect parse("put t k") fails :unknown
@@ -20,6 +22,8 @@ expect parse("burn 99999999999999999999") fails :bad_count
 expect parse(": begin") fails :empty_session
 expect parse("commit") fails :needs_session
 expect parse("ann: freeze") fails :not_in_session
+expect parse("end") fails :unknown
+expect parse("ann: end bob") fails :not_in_session
 
 test "no line makes the parser panic" (start: u8, rest: List<u8>) {
   starts: List<Str> = ["", "put ", "ann: put t ", "burn ", "é: "]
