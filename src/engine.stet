@@ -17,6 +17,7 @@ pub type Refusal =
   | already_open
   | conflict
   | out_of_numbers
+  | protected
 
 pub data PageId { table: Int, page: Int }
 
@@ -153,14 +154,14 @@ fn Engine.transaction(self, session: Str) -> read Transaction {
 // How many numbers have been given out since the oldest that the session needs.
 pub fn Engine.age(self, session: Str) -> Int { @ledger.age(@transaction(session).floor) }
 
-pub fn Engine.begin(edit self, session: Str) {
+pub fn Engine.begin(edit self, session: Str, is_protected: Bool = false) {
   claim fails == (old @sessions).has(session)
   claim if succeeds {
     @sessions.has(session) and every id: SlotId { @seen_at(id, session) == @committed_at(id) }
   }
 
   if @sessions.has(session) { fail Refusal.already_open }
-  @sessions[session] = Transaction.begin(@ledger)
+  @sessions[session] = Transaction.begin(@ledger, is_protected)
 }
 
 // Commits or rolls back the session's transaction, and returns its number if it wrote anything.
@@ -274,6 +275,7 @@ pub fn Engine.write(edit self, session: Str, table_name: Str, key: Str, value: S
   }
 
   writer = @transaction(session)
+  if writer.is_protected { fail Refusal.protected }
   number = @table_number(table_name)
   current = @tables[number].find(key, writer, @ledger)
   if current is none and value is none { return false }

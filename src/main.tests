@@ -275,6 +275,37 @@ test "only an open transaction can be ended" with scenarios {
   with_database(() => check(transcript, exit_code: 1))
 }
 
+test "a protected session reads, holds freezing back, and is refused any write" with scenarios {
+  transcript = """
+    > put t a 1
+    put a, committed as 0
+    > backup: begin protected
+    backup: began
+    > burn 10
+    burned 7 of 10, then refused: out of transaction numbers, and freezing is blocked by backup
+    > status
+    headroom: 0 of 7, or 0 after a freeze
+    blocked by: backup, at 1 (age 7)
+    counter: next 8 of 0..15, wrapped 0 times
+    outcomes: 7 kept, from 1
+    table t: 1 page, 0 unfrozen
+    session backup: protected, needs outcomes from 1 (age 7)
+    > backup: get t a
+    backup: a = 1
+    > backup: {each("put t a 2", "put u a 2", "delete t a", "delete t b", "delete u a")}
+    backup: refused: a protected session can't write; rolled back
+    > backup: commit
+    backup: refused: the transaction was rolled back
+    > backup: begin
+    backup: began
+    > backup: put t a 3
+    backup: put a
+    > backup: commit
+    backup: committed as 8
+    """
+  with_database(() => check(transcript, exit_code: 1))
+}
+
 test "freezing by hand takes the oldest pages first" with scenarios {
   transcript = """
     > put t a 1

@@ -10,6 +10,7 @@ type Session {
   running_at_start: List<Int>,
   next_at_start: Int,
   number: Int? = none,
+  is_protected: Bool,
 }
 
 pub type Model {
@@ -35,9 +36,9 @@ pub fn Model.is_open(self, name: Str) -> Bool { @sessions.has(name) }
 
 pub fn Model.restart(edit self) { @sessions.clear() }
 
-pub fn Model.begin(edit self, name: Str) {
+pub fn Model.begin(edit self, name: Str, is_protected: Bool = false) {
   running_at_start = @sessions.values().filter_map(session => session.number)
-  @sessions[name] = Session { rows: @rows, running_at_start, next_at_start: @next }
+  @sessions[name] = Session { rows: @rows, running_at_start, next_at_start: @next, is_protected }
 }
 
 // The number from which a session needs outcomes.
@@ -76,7 +77,10 @@ pub fn Model.end(edit self, name: Str) -> Text {
 
 pub fn Model.get(self, name: Str, row: Row) -> Text? { @sessions[name].rows.get(row) }
 
+pub fn Model.is_protected(self, name: Str) -> Bool { @sessions[name].is_protected }
+
 pub fn Model.write(edit self, name: Str, row: Row, value: Text?) {
+  if @is_protected(name) { fail Refused { reason: "a protected session can't write" } }
   if @sessions[name].written_by_others.has(row)
       or @sessions.any((other, session) => other != name and session.written.has(row)) {
     fail Refused { reason: "a concurrent transaction wrote this key" }

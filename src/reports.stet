@@ -46,7 +46,12 @@ fn session_summaries(engine: Engine) -> List<Text> {
   names.sort_by(name => (ledger.position(engine.sessions[name].floor), name[..]))
   names.map(name => {
     transaction = engine.sessions[name]
-    role = if transaction.number is some(stamp) { "writing as {stamp}" } else { "reading" }
+    role = match transaction.number {
+      some(stamp) => "writing as {stamp}"
+      none if transaction.is_protected => "protected"
+      none => "reading"
+    }
+
     "session {name}: {role}, needs outcomes from {aged(transaction.floor, ledger)}"
   })
 }

@@ -109,8 +109,8 @@ fn Runner.carry_out(edit self, statement: Statement) -> Text {
 
 fn Runner.take_step(edit self, session: Str, step: Step) -> Text {
   match step {
-    :begin => {
-      @database.engine.begin(session)
+    :begin | :begin_protected => {
+      @database.engine.begin(session, is_protected: step is :begin_protected)
       "began"
     }
     :commit => ending("committed", @database.engine.finish(session, true))
@@ -231,6 +231,7 @@ fn Runner.explain(self, refusal: Refusal) -> Text {
     :not_open => "no transaction is open"
     :already_open => "a transaction is open already"
     :conflict => "a concurrent transaction wrote this key"
+    :protected => "a protected session can't write"
     :out_of_numbers => {
       engine = @database.engine
       if engine.horizon() == engine.ledger.oldest {

@@ -26,8 +26,9 @@ fn Trial.pick(edit self, choices: [Text]) -> Text { choices[@rng.below(choices.s
 
 fn Trial.begin_or_end(edit self, name: Str) {
   if not @model.is_open(name) {
-    @model.begin(name)
-    expect @send("{name}: begin") == "{name}: began"
+    is_protected = @rng.below(5) == 0
+    @model.begin(name, is_protected)
+    expect @send("{name}: begin{if is_protected { " protected" } else { "" }}") == "{name}: began"
     return
   }
 
@@ -75,7 +76,7 @@ fn Trial.write(edit self, chosen: Str) {
 
   reply = @send("{prefix}{statement}")
   var expected = "no row {row.key}"
-  if value is not none or @model.get(name, row) is not none {
+  if value is not none or @model.get(name, row) is not none or @model.is_protected(name) {
     @model.write(name, row, value) catch refused {
       _ = @model.finish(name, false)
       _ = @refusals.add(refused.text().cut(',').0)
@@ -219,21 +220,21 @@ fn run_trial(
   trial
 }
 
-test "long runs agree with the model, and meet wraps and both refusals" {
+test "long runs agree with the model, and meet wraps and three refusals" {
   set_time_limit(120s)
   (bits, patience) = each((4, 2), (4, 8), (5, 12))
   trial = run_trial(each(0..4), bits, each(1, 3), true, patience, 1000)
   expect trial.runner.database.engine.ledger.wraps() >= 3
-  expect trial.refusals.size == 2
+  expect trial.refusals.size == 3
 }
 
-test "long runs that freeze by hand agree too, and meet all three refusals" {
+test "long runs that freeze by hand agree too, and meet all four refusals" {
   set_time_limit(120s)
   run_as_written()  // The other two tests are rerun with damaged input.
   (bits, patience) = each((4, 2), (4, 8), (5, 12))
   trial = run_trial(each(0..2), bits, each(1, 3), false, patience, 1000)
   expect trial.runner.database.engine.ledger.wraps() >= 3
-  expect trial.refusals.size == 3
+  expect trial.refusals.size == 4
 }
 
 test "short runs agree with the model" (seed: u32) {

@@ -6,7 +6,7 @@ pub type Access =
   | put(table: Text, key: Text, value: Text)
   | delete(table: Text, key: Text)
 
-pub type Step = begin | commit | rollback | access(Access)
+pub type Step = begin | begin_protected | commit | rollback | access(Access)
 
 pub type Statement =
   | in_session(session: Text, Step)
@@ -61,6 +61,7 @@ fn parse_sessionless(text: Str) -> Statement {
 fn parse_step(text: Str) -> Step? {
   match words(text) {
     ["begin"] => :begin
+    ["begin", "protected"] => :begin_protected
     ["commit"] => :commit
     ["rollback"] => :rollback
     ["get", table, key] => :access(:get(table, key))

@@ -1,6 +1,7 @@
 expect parse("") is none
 expect parse("  # ann: begin") is none
 expect parse("ann: begin") == Statement.in_session("ann", :begin)
+expect parse("ann: begin protected") == Statement.in_session("ann", :begin_protected)
 expect parse("\tann:  get t  k ") == Statement.in_session("ann", :access(:get("t", "k")))
 expect parse("put t k  two  words # kept ") == Statement.alone(:put("t", "k", "two  words # kept"))
 expect parse("delete t k:") == Statement.alone(:delete("t", "k:"))
@@ -21,6 +22,8 @@ expect parse("burn -1") fails :bad_count
 expect parse("burn 99999999999999999999") fails :bad_count
 expect parse(": begin") fails :empty_session
 expect parse("commit") fails :needs_session
+expect parse("begin protected") fails :needs_session
+expect parse("ann: begin quietly") fails :unknown
 expect parse("ann: freeze") fails :not_in_session
 expect parse("end") fails :unknown
 expect parse("ann: end bob") fails :not_in_session

@@ -11,6 +11,7 @@ pub type Transaction {
   pub readonly running: List<Stamp>,
   // It gets a number at its first write, so readers use none up.
   pub number: Stamp? = none,
+  pub readonly is_protected: Bool = false,  // If so, it only reads, and the limit never ends it.
 }
 
 // Whether its bounds and its number are all among the numbers that the ledger can compare.
@@ -30,7 +31,7 @@ pub spec fn Transaction.leaves_out_running(self, ledger: Ledger) -> Bool {
   }
 }
 
-pub fn Transaction.begin(ledger: Ledger) -> Transaction {
+pub fn Transaction.begin(ledger: Ledger, is_protected: Bool = false) -> Transaction {
   claim result.is_known(ledger) and result.leaves_out_running(ledger) and result.number is none
 
   // It sees exactly the transactions that have committed, wherever the counter stands.
@@ -39,7 +40,8 @@ pub fn Transaction.begin(ledger: Ledger) -> Transaction {
   }
 
   running = ledger.running.reversed()
-  Transaction { floor: running.last() else ledger.next(), ceiling: ledger.next(), running }
+  ceiling = ledger.next()
+  Transaction { floor: running.last() else ceiling, ceiling, running, is_protected }
 }
 
 // Moves the floor past the writers that have been rolled back. Nobody sees their work, so the
