@@ -121,6 +121,8 @@ fn read_engine(folder: io.Folder, catalog: Catalog, outcomes: Outcomes) -> Engin
   var ledger = Ledger.restore(ring, outcomes.oldest, outcomes.committed, outcomes.laps)
     else fail Problem.damaged("outcomes")
 
+  if not catalog.ages.fits(ring) { fail Problem.damaged("catalog") }
+
   var tables = List<Table>()
   for table_number, entry in catalog.tables {
     var pages = List<Page>()
@@ -133,7 +135,7 @@ fn read_engine(folder: io.Folder, catalog: Catalog, outcomes: Outcomes) -> Engin
     tables.push(restored)
   }
 
-  Engine.restore(ledger, catalog.page_rows, tables)
+  Engine.restore(ledger, catalog.page_rows, tables, catalog.ages)
 }
 
 fn read_page(folder: io.Folder, name: Str, edit ledger: Ledger) -> Page {
@@ -221,9 +223,9 @@ fn Database.save_pages(edit self) {
 fn Database.save_catalog(edit self) {
   tables =
     @engine.tables.map(table => CatalogEntry { name: table.name, page_count: table.pages.size })
-  if tables == @catalog.tables { return }
+  if tables == @catalog.tables and @engine.ages == @catalog.ages { return }
 
-  catalog = Catalog { ..@catalog, tables }
+  catalog = Catalog { ..@catalog, tables, ages: @engine.ages }
   @folder.save("catalog", formats.encode("catalog", catalog))
   @catalog = catalog
 }

@@ -1,4 +1,5 @@
 import system { FakeDisk }
+import ./ages { Ages }
 import ./planner
 
 with Fs, Disk, FileInfo, FileControl = FakeDisk.new()
@@ -101,6 +102,19 @@ test "outcomes that don't fit the counter are refused" {
   outcomes = each(Outcomes { oldest: 16 }, Outcomes { committed: List.filled(8, true) })
   io.save("db/outcomes", formats.encode("outcomes", outcomes))
   expect open("db") fails Problem.damaged("outcomes")
+}
+
+test "ages that don't fit the counter are refused" {
+  _ = small_database()
+  ages = each(Ages { warn: 1 }, Ages { limit: 8 })
+  io.save("db/catalog", formats.encode("catalog", Catalog {
+    bits: 4,
+    page_rows: 1,
+    tables: [],
+    ages,
+  }))
+
+  expect open("db") fails Problem.damaged("catalog")
 }
 
 test "a save rewrites only the files that changed" {

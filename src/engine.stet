@@ -1,6 +1,7 @@
 // The database in memory: its tables, its ledger and its open sessions. It uses no files.
 //
 // A call that's refused changes nothing.
+import ./ages { Ages }
 import ./ledger { Ledger }
 import ./ring { Ring, Stamp }
 import ./tables { PageRows, Place, Table }
@@ -18,6 +19,7 @@ pub type Refusal =
   | conflict
   | out_of_numbers
   | protected
+  | bad_age
 
 pub data PageId { table: Int, page: Int }
 
@@ -29,6 +31,7 @@ pub type Engine {
   pub readonly page_rows: PageRows,
   pub readonly tables: List<Table> = [],
   pub readonly sessions: Map<Text, Transaction> = Map(),
+  pub readonly ages: Ages = Ages {},
 }
   // Every stamp on every page, and every number that an open session compares stamps with, is still
   // in the ledger. So none has been given out twice, and none seems to come from the future.
@@ -111,12 +114,13 @@ pub fn Engine.restore(
   take ledger: Ledger,
   page_rows: PageRows,
   take tables: List<Table>,
+  ages: Ages,
 ) -> Engine {
   proved require every table in tables { table.is_tracked(ledger) }
   proved require ledger.running.is_empty()
   claim result.ledger == old ledger and identical(result.tables, old tables)
 
-  Engine { ledger, page_rows, tables }
+  Engine { ledger, page_rows, tables, ages }
 }
 
 // Whether it's `was`, apart from which pages are marked as unsaved.
@@ -138,6 +142,11 @@ pub fn Engine.mark_saved(edit self) {
 pub fn Engine.create_table(edit self, name: Str) {
   if @tables.any(table => table.name == name) { fail Refusal.table_exists }
   @tables.push(Table(name, @page_rows))
+}
+
+pub fn Engine.set_ages(edit self, ages: Ages) {
+  if not ages.fits(@ledger.ring) { fail Refusal.bad_age }
+  @ages = ages
 }
 
 pub fn Engine.table_number(self, name: Str) -> Int {

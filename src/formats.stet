@@ -1,11 +1,18 @@
 // What's in each of a database's files. Every file begins with a checksum.
 import bytes { Anywhere, Bytes }
 import crc
+import ./ages { Ages }
 import ./ring { Bits, Stamp }
 import ./tables { PageRows }
 import ./version { Version }
 
-pub data Catalog { bits: Bits, page_rows: PageRows, tables: List<CatalogEntry> }
+pub data Catalog {
+  bits: Bits,
+  page_rows: PageRows,
+  tables: List<CatalogEntry>,
+  ages: Ages = Ages {},
+}
+
 pub data CatalogEntry { name: Text, page_count: Size }
 
 // A transaction that's running is saved as one that didn't commit.

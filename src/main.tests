@@ -1,4 +1,5 @@
 // These tests run the real main on a simulated machine.
+import codec
 import server/scenarios {
   CommandResult, becomes_true, check_all_or_nothing, check_concurrent, main_host, power_loss,
   read_file_bytes, run_command, start_command, wait, write_file,
@@ -306,6 +307,61 @@ test "a protected session reads, holds freezing back, and is refused any write" 
   with_database(() => check(transcript, exit_code: 1))
 }
 
+test "the ages last from one run to the next, and are in the status while either is on"
+    with scenarios {
+  head = """
+    headroom: 7 of 7, or 7 after a freeze
+    blocked by: nobody
+    counter: next 0 of 0..15, wrapped 0 times
+    outcomes: 0 kept, from 0
+    """
+  tail = "table t: 0 pages, 0 unfrozen"
+  with_database(() => {
+    for (statement, ages) in [
+      ("warn 7", "ages: warn 7, limit off"),
+      ("limit 2", "ages: warn 7, limit 2"),
+      ("warn off", "ages: warn off, limit 2"),
+    ] {
+      check("> {statement}\n{ages}")
+      power_loss()
+      check("> status\n{head}\n{ages}\n{tail}")
+    }
+
+    check("> limit off\nages: warn off, limit off")
+    check("> status\n{head}\n{tail}")
+  })
+}
+
+test "an age is from 2 to the largest headroom, and a refusal leaves it as it was" with scenarios {
+  (bits, largest) = each((4, 7), (16, 32767))
+  transcript = """
+    > limit {largest}
+    ages: warn off, limit {largest}
+    > {each("warn", "limit")} {each("0", "1", "{largest + 1}", "99999999999999999999")}
+    refused: the age must be from 2 to {largest}
+    > warn off
+    ages: warn off, limit {largest}
+    """
+  scenarios.run(main, autostart: false, () => {
+    expect run_command("init db --bits {bits}") == CommandResult {}
+    check(transcript, exit_code: 1)
+  })
+}
+
+test "a database from before there were ages opens with both off" with scenarios {
+  with_database(() => {
+    for (name, hex) in [
+      ("catalog", "6fcc24bf834d2f1b8dc8bfa102df305e994174010402"),
+      ("outcomes", "59c4f8d3833f48b66d9fa200410100"),
+      ("pages/0.0", "06e2257d81d8f46184c247949179a0f9eac160c00041314161e0"),
+    ] {
+      write_file("db/{name}", codec.from_hex(hex) else panic("it's in hex"))
+    }
+
+    check("> get t a\na = 1\n> warn off\nages: warn off, limit off")
+  })
+}
+
 test "freezing by hand takes the oldest pages first" with scenarios {
   transcript = """
     > put t a 1
@@ -541,6 +597,18 @@ test "whatever fails, no commit that was reported is lost" with scenarios {
 
     rows = lasting_rows()
     expect [0, 1, 2, 3].any(round => round >= reported and rows == rows_after(round))
+  })
+}
+
+test "whatever fails, no age that was reported is lost" with scenarios {
+  set_time_limit(120s)
+  with_database(() => {
+    fill_to_the_limit()
+    reply = simulate(() => run_command("run db", input: "limit 5\n"))
+    expect lasting_rows() == rows_after(0)
+    ages = run_command("run db", input: "warn off").stdout
+    expect ages == "ages: warn off, limit 5\n"
+      or (ages == "ages: warn off, limit off\n" and reply.stdout.is_empty())
   })
 }
 

@@ -1,4 +1,5 @@
-// The replies to `status` and `pages`.
+// The replies to `status` and `pages`, and to a change of the ages.
+import ./ages { Ages }
 import ./engine { Engine }
 import ./ledger { Ledger }
 import ./planner
@@ -24,9 +25,18 @@ pub fn status(engine: Engine) -> Text {
       + "wrapped {ledger.wraps().with_noun("time", "times")}",
     "outcomes: {ledger.committed.size} kept, from {ledger.oldest}",
   ]
+  if not engine.ages.are_off() { lines.push(ages_summary(engine.ages)) }
   for table in engine.tables { lines.push(table_summary(table, ledger)) }
   lines.append(session_summaries(engine))
   lines.join("\n")
+}
+
+pub fn ages_summary(ages: Ages) -> Text {
+  "ages: warn {age_or_off(ages.warn)}, limit {age_or_off(ages.limit)}"
+}
+
+fn age_or_off(setting: Int?) -> Text {
+  if setting is some(age) { "{age}" } else { "off" }
 }
 
 fn table_summary(table: Table, ledger: Ledger) -> Text {

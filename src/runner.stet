@@ -1,10 +1,11 @@
 // Runs statements on a database, and words the replies.
+import ./ages { Threshold, least_age }
 import ./database { Database }
 import ./engine { Refusal }
 import ./planner
 import ./reports
 import ./ring { Stamp }
-import ./script { Access, Statement, Step }
+import ./script { Access, NewAge, Statement, Step }
 
 // A statement that's outside any session runs in this one. No script can name it.
 const unnamed = ""
@@ -104,6 +105,7 @@ fn Runner.carry_out(edit self, statement: Statement) -> Text {
       reports.pages(engine.tables[engine.table_number(table)], engine.ledger)
     }
     :end(session) => @end(session)
+    :set_age(threshold, age) => @set_age(threshold, age)
   }
 }
 
@@ -202,6 +204,18 @@ fn Runner.freeze_if_due(edit self) {
   }
 }
 
+fn Runner.set_age(edit self, threshold: Threshold, new_age: NewAge) -> Text {
+  age: Int? = match new_age {
+    :off => none
+    :at(number) => number
+    :huge => fail Refusal.bad_age
+  }
+
+  ages = @database.engine.ages.changed(threshold, age)
+  @database.engine.set_ages(ages)
+  reports.ages_summary(ages)
+}
+
 // Rolls back a session by force, and returns the line that says so.
 fn Runner.end(edit self, session: Str) -> Text {
   age = @database.engine.age(session)
@@ -232,6 +246,7 @@ fn Runner.explain(self, refusal: Refusal) -> Text {
     :already_open => "a transaction is open already"
     :conflict => "a concurrent transaction wrote this key"
     :protected => "a protected session can't write"
+    :bad_age => "the age must be from {least_age} to {@database.engine.ledger.ring.capacity()}"
     :out_of_numbers => {
       engine = @database.engine
       if engine.horizon() == engine.ledger.oldest {

@@ -1,4 +1,5 @@
 // Parses the lines of a script. README.md lists the statements.
+import ./ages { Threshold }
 
 pub type Access =
   | get(table: Text, key: Text)
@@ -7,6 +8,9 @@ pub type Access =
   | delete(table: Text, key: Text)
 
 pub type Step = begin | begin_protected | commit | rollback | access(Access)
+
+// Digits that don't fit an Int are still an age, so they're refused and don't end the script.
+pub type NewAge = off | at(Int) | huge
 
 pub type Statement =
   | in_session(session: Text, Step)
@@ -17,6 +21,7 @@ pub type Statement =
   | status
   | pages(table: Text)
   | end(session: Text)
+  | set_age(Threshold, NewAge)
 
 pub spec fn Statement.has_proper_name(self) -> Bool {
   if self is :in_session(session, _) { not session.is_empty() }
@@ -26,6 +31,7 @@ pub table Mistake | message: Str {
   not_utf8        | "the line isn't UTF-8"
   unknown         | "unknown statement, or the wrong number of words for it"
   bad_count       | "expected a count, in digits"
+  bad_age         | "expected an age, in digits, or `off`"
   empty_session   | "expected a session's name before the colon"
   needs_session   | "this needs a session, as in `ann: begin`"
   not_in_session  | "a session can only begin, get, scan, put, delete, commit and rollback"
@@ -81,11 +87,19 @@ fn parse_upkeep(text: Str) -> Statement? {
     ["status"] => :status
     ["pages", table] => :pages(table)
     ["end", session] => :end(session)
+    ["warn", age] => :set_age(:warn, parse_age(age))
+    ["limit", age] => :set_age(:limit, parse_age(age))
     else => none
   }
 }
 
 fn parse_count(digits: Str) -> Int { digits.parse_digits(10) else fail Mistake.bad_count }
+
+fn parse_age(word: Str) -> NewAge {
+  if word == "off" { return :off }
+  if not word.bytes.all(byte => byte.is_digit()) { fail Mistake.bad_age }
+  if word.parse_digits(10) is some(age) { :at(age) } else { :huge }
+}
 
 fn words(text: Str) -> List<Str> { text.split_in(blank).filter(word => not word.is_empty()) }
 

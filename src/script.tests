@@ -12,6 +12,10 @@ expect parse("freeze 2") == Statement.freeze(2)
 expect parse("status") == Statement.status
 expect parse("pages t") == Statement.pages("t")
 expect parse("end ann") == Statement.end("ann")
+expect parse("warn 3") == Statement.set_age(:warn, :at(3))
+expect parse("warn 00000000000000000000003") == Statement.set_age(:warn, :at(3))
+expect parse("limit off") == Statement.set_age(:limit, :off)
+expect parse("limit 99999999999999999999") == Statement.set_age(:limit, :huge)
 expect parse("end: begin") == Statement.in_session("end", :begin)
 
 expect parse([0xff]) fails :not_utf8
@@ -27,6 +31,14 @@ expect parse("ann: begin quietly") fails :unknown
 expect parse("ann: freeze") fails :not_in_session
 expect parse("end") fails :unknown
 expect parse("ann: end bob") fails :not_in_session
+expect parse("ann: limit 3") fails :not_in_session
+expect parse("warn") fails :unknown
+
+test "an age is only digits or off" {
+  expect parse(
+    "{each("warn", "limit")} {each("soon", "OFF", "-3", "+3", "3.0", "1_0", "٣")}"
+  ) fails :bad_age
+}
 
 test "no line makes the parser panic" (start: u8, rest: List<u8>) {
   starts: List<Str> = ["", "put ", "ann: put t ", "burn ", "é: "]
