@@ -1,5 +1,7 @@
 // The ages at which a session that stays open is warned, and is ended.
+import ./ledger { Ledger }
 import ./ring { Ring }
+import ./transaction { Transaction }
 
 // Each is none while it's off.
 pub data Ages { warn: Int? = none, limit: Int? = none }
@@ -23,4 +25,17 @@ pub fn Ages.changed(self, threshold: Threshold, age: Int?) -> Ages {
     :warn => Ages { ..self, warn: age }
     :limit => Ages { ..self, limit: age }
   }
+}
+
+// Whether it's time to end this transaction.
+pub fn Ages.ends(self, transaction: Transaction, ledger: Ledger) -> Bool {
+  @limit is some(limit) and transaction.age(ledger) >= limit and not transaction.is_protected
+}
+
+// Whether it's time to warn this transaction, if it isn't ended.
+pub fn Ages.warns(self, transaction: Transaction, ledger: Ledger) -> Bool {
+  @warn is some(warn)
+    and transaction.age(ledger) >= warn
+    and not transaction.was_warned
+    and not transaction.inherits_age(ledger)
 }

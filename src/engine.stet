@@ -32,6 +32,7 @@ pub type Engine {
   pub readonly tables: List<Table> = [],
   pub readonly sessions: Map<Text, Transaction> = Map(),
   pub readonly ages: Ages = Ages {},
+  sessions_begun: Int = 0,
 }
   // Every stamp on every page, and every number that an open session compares stamps with, is still
   // in the ledger. So none has been given out twice, and none seems to come from the future.
@@ -160,8 +161,22 @@ fn Engine.transaction(self, session: Str) -> read Transaction {
   @sessions.get(session) else fail Refusal.not_open
 }
 
-// How many numbers have been given out since the oldest that the session needs.
-pub fn Engine.age(self, session: Str) -> Int { @ledger.age(@transaction(session).floor) }
+pub fn Engine.mark_warned(edit self, session: Str) { @sessions[session].was_warned = true }
+
+// The sessions that the check of ages may act on, in the order that they began.
+pub fn Engine.sessions_to_check(self) -> List<Text> {
+  if @ages.are_off() { return [] }
+
+  // Ending a writer changes the ages of later sessions, so then they all get a turn.
+  ends_a_writer = @sessions.any((_, open) => open.number is not none and @ages.ends(open, @ledger))
+  var names = @sessions.filter_map((name, open) => {
+    is_due = ends_a_writer or @ages.ends(open, @ledger) or @ages.warns(open, @ledger)
+    if is_due { some(copy name) } else { none }
+  })
+
+  names.sort_by(name => @sessions[name].serial)
+  names
+}
 
 pub fn Engine.begin(edit self, session: Str, is_protected: Bool = false) {
   claim fails == (old @sessions).has(session)
@@ -170,7 +185,8 @@ pub fn Engine.begin(edit self, session: Str, is_protected: Bool = false) {
   }
 
   if @sessions.has(session) { fail Refusal.already_open }
-  @sessions[session] = Transaction.begin(@ledger, is_protected)
+  @sessions[session] = Transaction.begin(@ledger, is_protected, @sessions_begun)
+  @sessions_begun += 1
 }
 
 // Commits or rolls back the session's transaction, and returns its number if it wrote anything.

@@ -362,6 +362,96 @@ test "a database from before there were ages opens with both off" with scenarios
   })
 }
 
+test "the check goes in the order that sessions began, and warns a transaction once"
+    with scenarios {
+  transcript = """
+    > first: begin
+    first: began
+    > zoe: begin
+    zoe: began
+    > max: begin protected
+    max: began
+    > bob: begin
+    bob: began
+    > first: commit
+    first: committed, with nothing written
+    > burn 3
+    burned 3
+    > warn 2
+    ages: warn 2, limit off
+    zoe: warning: age 3
+    max: warning: age 3
+    bob: warning: age 3
+    > warn off
+    ages: warn off, limit off
+    > warn 3
+    ages: warn 3, limit off
+    > zoe: commit
+    zoe: committed, with nothing written
+    > zoe: begin
+    zoe: began
+    > limit 4
+    ages: warn 3, limit 4
+    > burn 4
+    burned 4
+    bob: ended at age 4; rolled back
+    zoe: warning: age 3
+    zoe: ended at age 4; rolled back
+    max: rolled back, since the script ended
+    """
+  with_database(() => check(transcript, options: each("", "--manual-freeze")))
+}
+
+test "a session is checked at the age that's left once an earlier writer has been ended"
+    with scenarios {
+  transcript = """
+    > w: begin
+    w: began
+    > w: put t a 1
+    w: put a
+    > near: begin protected
+    near: began
+    > burn 2
+    burned 2
+    > far: begin
+    far: began
+    > burn 1
+    burned 1
+    > warn 3
+    ages: warn 3, limit off
+    w: warning: age 4
+    > limit 4
+    ages: warn 3, limit 4
+    w: ended at age 4; rolled back
+    near: warning: age 3
+    > far: scan t
+    far: 0 rows in t
+    far: rolled back, since the script ended
+    near: rolled back, since the script ended
+    """
+  with_database(() => check(transcript))
+}
+
+test "a writer that began later doesn't hold a warning back" with scenarios {
+  transcript = """
+    > warn 2
+    ages: warn 2, limit off
+    > r: begin
+    r: began
+    > w: begin
+    w: began
+    > w: put t a 1
+    w: put a
+    > put t b 1
+    put b, committed as 1
+    r: warning: age 2
+    w: warning: age 2
+    r: rolled back, since the script ended
+    w: rolled back, since the script ended
+    """
+  with_database(() => check(transcript))
+}
+
 test "freezing by hand takes the oldest pages first" with scenarios {
   transcript = """
     > put t a 1

@@ -11,6 +11,7 @@ type Session {
   next_at_start: Int,
   number: Int? = none,
   is_protected: Bool,
+  was_warned: Bool = false,
 }
 
 pub type Model {
@@ -21,7 +22,8 @@ pub type Model {
   rows: Map<Row, Text> = Map(),
   next: Int = 0,
   rolled_back: Set<Int> = Set(),
-  sessions: Map<Text, Session> = Map(),
+  sessions: Map<Text, Session> = Map(),  // in the order that they began
+  ages: Map<Text, Int> = Map(),          // "warn" and "limit", if they're on
 }
 
 pub type Refused { reason: Text }
@@ -51,7 +53,8 @@ pub fn Model.age(self, name: Str) -> Int { @next - @first_needed(@sessions[name]
 
 // Returns the transaction's number as a user sees it.
 pub fn Model.finish(edit self, name: Str, commits: Bool) -> Int? {
-  session = @sessions.swap_remove(name) else panic("it's open")
+  session = @sessions[name]
+  @sessions.retain((other, _) => other != name)
   if commits {
     for row in session.written {
       if session.rows.get(row) is some(value) {
@@ -73,6 +76,39 @@ pub fn Model.end(edit self, name: Str) -> Text {
   line = "{name}: ended at age {@age(name)}; rolled back"
   _ = @finish(name, false)
   line
+}
+
+pub fn Model.set_age(edit self, word: Str, value: Int?) -> Text {
+  largest = @counter_size / 2 - 1
+  if value is some(age) {
+    if age < 2 or age > largest { return "refused: the age must be from 2 to {largest}" }
+    @ages[word] = age
+  } else {
+    _ = @ages.swap_remove(word)
+  }
+
+  shown =
+    ["warn", "limit"].map(name => @ages.get(name).map(age => "{name} {age}") else "{name} off")
+  "ages: {shown.join(", ")}"
+}
+
+// Returns the lines that the check prints.
+pub fn Model.check(edit self) -> List<Text> {
+  var lines = List<Text>()
+  for name in @sessions.keys() {
+    session = @sessions[name]
+    age = @age(name)
+    is_inherited = session.running_at_start.has(@first_needed(session))
+      and @sessions.any((_, other) => other.number == @first_needed(session))
+    if @ages.get("limit") is some(limit) and age >= limit and not session.is_protected {
+      lines.push(@end(name))
+    } else if @ages.get("warn") is some(warn) and age >= warn {
+      if not session.was_warned and not is_inherited { lines.push("{name}: warning: age {age}") }
+      if not is_inherited { @sessions[name].was_warned = true }
+    }
+  }
+
+  lines
 }
 
 pub fn Model.get(self, name: Str, row: Row) -> Text? { @sessions[name].rows.get(row) }

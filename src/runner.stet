@@ -17,6 +17,7 @@ pub unique type Runner {
   // yet. A script can't react to either, so the rest of such a transaction is refused.
   failed: Set<Text> = Set(),
   pub readonly replies: Text = "",  // These are held back until their work is durable.
+  notices: Text = "",  // The check's lines, which wait for the reply to their statement.
   pub readonly has_refused: Bool = false,
 }
 
@@ -59,11 +60,13 @@ pub fn Runner.run(edit self, statement: Statement) {
   session = if statement is :in_session(name, _) { name } else { unnamed }
   if statement is :in_session(_, step) and @failed.has(session) {
     @run_in_failed(session, step)
-    return
+  } else {
+    reply = @carry_out(statement) catch Refusal(refusal) { @refuse(session, refusal) }
+    @reply(session, reply)
   }
 
-  reply = @carry_out(statement) catch Refusal(refusal) { @refuse(session, refusal) }
-  @reply(session, reply)
+  @check_ages()
+  @replies.add(replace(edit @notices, ""))
 }
 
 // Rolls back the sessions that the script left open.
@@ -104,7 +107,10 @@ fn Runner.carry_out(edit self, statement: Statement) -> Text {
       engine = @database.engine
       reports.pages(engine.tables[engine.table_number(table)], engine.ledger)
     }
-    :end(session) => @end(session)
+    :end(session) => {
+      if not @database.engine.sessions.has(session) { fail Refusal.not_open }
+      @end(session)
+    }
     :set_age(threshold, age) => @set_age(threshold, age)
   }
 }
@@ -177,6 +183,7 @@ fn Runner.burn(edit self, count: Int) -> Text {
     }
 
     _ = @database.engine.finish(unnamed, true)
+    @check_ages()
   }
 
   "burned {count}"
@@ -216,9 +223,25 @@ fn Runner.set_age(edit self, threshold: Threshold, new_age: NewAge) -> Text {
   reports.ages_summary(ages)
 }
 
+// Ends or warns each session that's old enough when its turn comes.
+fn Runner.check_ages(edit self) {
+  for session in @database.engine.sessions_to_check() {
+    engine = @database.engine
+    transaction = engine.sessions[session]
+    if engine.ages.ends(transaction, engine.ledger) {
+      line = @end(session)
+      @notices.add("{line}\n")
+    } else if engine.ages.warns(transaction, engine.ledger) {
+      @notices.add("{session}: warning: age {transaction.age(engine.ledger)}\n")
+      @database.engine.mark_warned(session)
+    }
+  }
+}
+
 // Rolls back a session by force, and returns the line that says so.
 fn Runner.end(edit self, session: Str) -> Text {
-  age = @database.engine.age(session)
+  engine = @database.engine
+  age = engine.sessions[session].age(engine.ledger)
   @roll_back(session)
   _ = @failed.add(session)
   "{session}: ended at age {age}; rolled back"

@@ -15,11 +15,46 @@ const session_names: List<Text> = ["ann", "bob", "cat"]
 // Cat only reads, so no conflict ends her transaction, and her snapshot gets old.
 const writer_names: List<Text> = ["ann", "bob", "outsider"]
 
-unique type Trial { runner: Runner, model: Model, rng: random.Rng, refusals: Set<Text> = Set() }
+unique type Trial {
+  runner: Runner,
+  model: Model,
+  rng: random.Rng,
+  refusals: Set<Text> = Set(),
+  notices: List<Text> = [],  // the check's lines that haven't been compared yet
+  notice_kinds: Set<Text> = Set(),
+}
 
+// Returns the reply, without the check's lines that follow it.
 fn Trial.send(edit self, line: Str) -> Text {
+  expect @notices.is_empty()
   @runner.run(script.parse(line) else panic("it's a statement"))
-  replace(edit @runner.replies, "").trim_end()
+  var reply = replace(edit @runner.replies, "").trim_end()
+  while reply.cut_last('\n') is (rest, some(last)) and is_notice(last) {
+    @notices.insert(0, last)
+    reply = rest
+  }
+
+  reply
+}
+
+fn is_notice(line: Str) -> Bool { line.contains(": warning: ") or line.contains(": ended at ") }
+
+// Compares what followed the last reply with the model's check, after any lines from a `burn`.
+fn Trial.check_notices(edit self, earlier: List<Text> = []) {
+  notices = replace(edit @notices, [])
+  expect notices == earlier + @model.check()
+  for notice in notices {
+    (name, some(rest)) = notice.cut_text(": ") else panic("it names a session")
+    _ = @notice_kinds.add(rest.cut(' ').0)
+    if rest.starts_with("ended") { @finish_ended(name) }
+  }
+}
+
+fn Trial.set_age(edit self) {
+  word = @pick(["warn", "limit"])
+  age = if @rng.below(6) == 0 { none } else { some(@rng.below(9)) }
+  expect @send("{word} {age.map(number => "{number}") else "off"}") == @model.set_age(word, age)
+  @check_notices()
 }
 
 fn Trial.pick(edit self, choices: [Text]) -> Text { choices[@rng.below(choices.size)] }
@@ -41,6 +76,7 @@ fn Trial.begin_or_end(edit self, name: Str) {
   }
 
   expect @send("{name}: {word}") == "{name}: {verb}{rest}"
+  @check_notices()
 }
 
 fn Trial.end(edit self, name: Str) {
@@ -51,6 +87,7 @@ fn Trial.end(edit self, name: Str) {
   }
 
   expect reply == @model.end(name)
+  @check_notices()
   @finish_ended(name)
 }
 
@@ -81,6 +118,7 @@ fn Trial.write(edit self, chosen: Str) {
       _ = @model.finish(name, false)
       _ = @refusals.add(refused.text().cut(',').0)
       expect reply == "{prefix}{refused.text()}{if is_alone { "" } else { "; rolled back" }}"
+      @check_notices()
       if not is_alone { expect @send("{prefix}rollback") == "{prefix}rolled back" }
       return
     }
@@ -93,19 +131,25 @@ fn Trial.write(edit self, chosen: Str) {
   }
 
   expect reply == "{prefix}{expected}"
+  @check_notices()
 }
 
 fn Trial.burn(edit self) {
   count = @rng.below(4)
   reply = @send("burn {count}")
+  var notices = List<Text>()
   for burned in 0..count {
     _ = @model.take_number() catch refused {
       expect reply == "burned {burned} of {count}, then {refused.text()}"
+      @check_notices(notices)
       return
     }
+
+    notices.append(@model.check())
   }
 
   expect reply == "burned {count}"
+  @check_notices(notices)
 }
 
 // The age of each unfrozen page's oldest stamp, as the reports give it.
@@ -171,18 +215,19 @@ fn Trial.check_everything(edit self) {
   @begin_or_end("newcomer")
   @check_reads("newcomer")
   @begin_or_end("newcomer")
+  expect @model.check().is_empty()
 }
 
 // The sessions are left open, as a kill would leave them.
 fn restart(take trial: Trial) -> Trial {
-  Trial { runner, model, rng, refusals } = take trial
+  Trial { runner, model, rng, refusals, notices, notice_kinds } = take trial
   var stopping = runner, restarted_model = model
   freezes_automatically = stopping.freezes_automatically
   _ = stopping.settle()
   _ = take stopping
   restarted_model.restart()
   restarted = Runner(database.open("db"), freezes_automatically)
-  Trial { runner: restarted, model: restarted_model, rng, refusals }
+  Trial { runner: restarted, model: restarted_model, rng, refusals, notices, notice_kinds }
 }
 
 // A session begins or ends once in about `patience` steps.
@@ -193,6 +238,7 @@ fn run_trial(
   freezes_automatically: Bool,
   patience: Int,
   steps: Int,
+  sets_ages: Bool = false,
 ) -> Trial {
   database.create("db", bits, page_rows)
   runner = Runner(database.open("db"), freezes_automatically)
@@ -211,6 +257,7 @@ fn run_trial(
       1..=7 => trial.freeze()
       8..=10 => trial.burn()
       11 => trial.end(trial.pick(session_names))
+      12..=16 if sets_ages => trial.set_age()
       else => trial.write(trial.pick(writer_names))
     }
 
@@ -230,7 +277,7 @@ test "long runs agree with the model, and meet wraps and three refusals" {
 
 test "long runs that freeze by hand agree too, and meet all four refusals" {
   set_time_limit(120s)
-  run_as_written()  // The other two tests are rerun with damaged input.
+  run_as_written()  // The short runs and the first test are rerun with damaged input.
   (bits, patience) = each((4, 2), (4, 8), (5, 12))
   trial = run_trial(each(0..2), bits, each(1, 3), false, patience, 1000)
   expect trial.runner.database.engine.ledger.wraps() >= 3
@@ -240,4 +287,17 @@ test "long runs that freeze by hand agree too, and meet all four refusals" {
 test "short runs agree with the model" (seed: u32) {
   set_time_limit(120s)
   _ = run_trial(seed, 4, 2, each(true, false), 2, 60)
+}
+
+test "long runs that set ages agree too, and meet both warnings and endings" {
+  set_time_limit(120s)
+  run_as_written()
+  trial = run_trial(each(0..3), 4, 2, each(true, false), each(1, 3), 1000, sets_ages: true)
+  expect trial.runner.database.engine.ledger.wraps() >= 3
+  expect trial.notice_kinds.size == 2
+}
+
+test "short runs that set ages agree with the model" (seed: u32) {
+  set_time_limit(120s)
+  _ = run_trial(seed, 4, 2, each(true, false), 1, 60, sets_ages: true)
 }

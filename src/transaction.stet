@@ -12,6 +12,8 @@ pub type Transaction {
   // It gets a number at its first write, so readers use none up.
   pub number: Stamp? = none,
   pub readonly is_protected: Bool = false,  // If so, it only reads, and the limit never ends it.
+  pub readonly serial: Int = 0,             // It's larger for a session that began later.
+  pub was_warned: Bool = false,
 }
 
 // Whether its bounds and its number are all among the numbers that the ledger can compare.
@@ -31,7 +33,11 @@ pub spec fn Transaction.leaves_out_running(self, ledger: Ledger) -> Bool {
   }
 }
 
-pub fn Transaction.begin(ledger: Ledger, is_protected: Bool = false) -> Transaction {
+pub fn Transaction.begin(
+  ledger: Ledger,
+  is_protected: Bool = false,
+  serial: Int = 0,
+) -> Transaction {
   claim result.is_known(ledger) and result.leaves_out_running(ledger) and result.number is none
 
   // It sees exactly the transactions that have committed, wherever the counter stands.
@@ -41,7 +47,7 @@ pub fn Transaction.begin(ledger: Ledger, is_protected: Bool = false) -> Transact
 
   running = ledger.running.reversed()
   ceiling = ledger.next()
-  Transaction { floor: running.last() else ceiling, ceiling, running, is_protected }
+  Transaction { floor: running.last() else ceiling, ceiling, running, is_protected, serial }
 }
 
 // Moves the floor past the writers that have been rolled back. Nobody sees their work, so the
@@ -55,6 +61,15 @@ pub fn Transaction.raise_floor(edit self, first_unfinished: Stamp, ledger: Ledge
   }
 
   @floor = @running.last() else @ceiling
+}
+
+// How many numbers have been given out since the oldest that it needs.
+pub fn Transaction.age(self, ledger: Ledger) -> Int { ledger.age(@floor) }
+
+// Whether its age comes from a writer that it began beside, and that's still open. Such a floor
+// hasn't been rolled back, so it's running unless it has committed.
+pub fn Transaction.inherits_age(self, ledger: Ledger) -> Bool {
+  @floor != @ceiling and not ledger.is_committed(@floor)
 }
 
 // Whether this transaction sees the work of the one with this stamp.
