@@ -39,3 +39,7 @@ pub fn Ages.warns(self, transaction: Transaction, ledger: Ledger) -> Bool {
     and not transaction.was_warned
     and not transaction.inherits_age(ledger)
 }
+
+pub fn Ages.is_due(self, transaction: Transaction, ledger: Ledger) -> Bool {
+  @ends(transaction, ledger) or @warns(transaction, ledger)
+}

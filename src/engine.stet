@@ -33,6 +33,9 @@ pub type Engine {
   pub readonly sessions: Map<Text, Transaction> = Map(),
   pub readonly ages: Ages = Ages {},
   sessions_begun: Int = 0,
+  // Whether no number has been given out or finished, and no age set, since the last check. That
+  // saves going through every session after every read.
+  pub readonly is_checked: Bool = true,
 }
   // Every stamp on every page, and every number that an open session compares stamps with, is still
   // in the ledger. So none has been given out twice, and none seems to come from the future.
@@ -148,6 +151,7 @@ pub fn Engine.create_table(edit self, name: Str) {
 pub fn Engine.set_ages(edit self, ages: Ages) {
   if not ages.fits(@ledger.ring) { fail Refusal.bad_age }
   @ages = ages
+  @is_checked = false
 }
 
 pub fn Engine.table_number(self, name: Str) -> Int {
@@ -163,20 +167,27 @@ fn Engine.transaction(self, session: Str) -> read Transaction {
 
 pub fn Engine.mark_warned(edit self, session: Str) { @sessions[session].was_warned = true }
 
-// The sessions that the check of ages may act on, in the order that they began.
-pub fn Engine.sessions_to_check(self) -> List<Text> {
-  if @ages.are_off() { return [] }
+// The sessions that are due to be ended or warned, in the order that they began. The list stops at
+// the first writer that's to be ended, since that may change the ages of those that began later.
+pub fn Engine.due_sessions(self) -> List<Text> {
+  if @is_checked or @ages.are_off() { return [] }
 
-  // Ending a writer changes the ages of later sessions, so then they all get a turn.
-  ends_a_writer = @sessions.any((_, open) => open.number is not none and @ages.ends(open, @ledger))
+  var last_turn = @sessions_begun
+  for _, open in @sessions {
+    if open.number is not none and @ages.ends(open, @ledger) {
+      last_turn = min(last_turn, open.serial)
+    }
+  }
+
   var names = @sessions.filter_map((name, open) => {
-    is_due = ends_a_writer or @ages.ends(open, @ledger) or @ages.warns(open, @ledger)
-    if is_due { some(copy name) } else { none }
+    if open.serial <= last_turn and @ages.is_due(open, @ledger) { some(copy name) } else { none }
   })
 
-  names.sort_by(name => @sessions[name].serial)
+  names.sort_by_int(name => @sessions[name].serial)
   names
 }
+
+pub fn Engine.mark_checked(edit self) { @is_checked = true }
 
 pub fn Engine.begin(edit self, session: Str, is_protected: Bool = false) {
   claim fails == (old @sessions).has(session)
@@ -216,6 +227,7 @@ pub fn Engine.finish(edit self, session: Str, commits: Bool) -> Stamp? {
   transaction = @sessions.swap_remove(session) else fail Refusal.not_open
   stamp = try transaction.number
   @ledger.finish(stamp, commits)
+  @is_checked = false
   if not commits {
     first_unfinished = @ledger.first_unfinished()
     for _, edit other in @sessions {
@@ -353,6 +365,7 @@ pub fn Engine.writer_number(edit self, session: Str) -> Stamp {
   if transaction.number is some(stamp) { return stamp }
   stamp = @ledger.assign() else fail Refusal.out_of_numbers
   transaction.number = stamp
+  @is_checked = false
   stamp
 }
 

@@ -223,18 +223,27 @@ fn Runner.set_age(edit self, threshold: Threshold, new_age: NewAge) -> Text {
   reports.ages_summary(ages)
 }
 
-// Ends or warns each session that's old enough when its turn comes.
+// Ends or warns each session that's old enough when its turn comes. A session's age never depends
+// on one that began later, so each round goes on from where the last one stopped.
 fn Runner.check_ages(edit self) {
-  for session in @database.engine.sessions_to_check() {
-    engine = @database.engine
-    transaction = engine.sessions[session]
-    if engine.ages.ends(transaction, engine.ledger) {
-      line = @end(session)
-      @notices.add("{line}\n")
-    } else if engine.ages.warns(transaction, engine.ledger) {
-      @notices.add("{session}: warning: age {transaction.age(engine.ledger)}\n")
-      @database.engine.mark_warned(session)
-    }
+  loop {
+    due = @database.engine.due_sessions()
+    if due.is_empty() { break }
+    for session in due { @check_age(session) }
+  }
+
+  @database.engine.mark_checked()
+}
+
+fn Runner.check_age(edit self, session: Str) {
+  engine = @database.engine
+  transaction = engine.sessions[session]
+  if engine.ages.ends(transaction, engine.ledger) {
+    line = @end(session)
+    @notices.add("{line}\n")
+  } else if engine.ages.warns(transaction, engine.ledger) {
+    @notices.add("{session}: warning: age {transaction.age(engine.ledger)}\n")
+    @database.engine.mark_warned(session)
   }
 }
 
