@@ -61,7 +61,9 @@ fn has_database(folder: io.Folder) -> Bool {
 
 // Reads the whole database, and keeps other runs out until it's dropped.
 pub fn open(path: Path) -> Database {
-  claim if succeeds { result.engine.sessions.is_empty() }
+  claim if succeeds {
+    result.engine.sessions.is_empty() and result.engine.is_checked
+  }
 
   folder = io.Folder.open_to_edit(path) catch io.Error { reason: :missing, .. } {
     fail Problem.no_database
@@ -101,7 +103,8 @@ fn read_file<T: Bytes<Anywhere> + Owned>(folder: io.Folder, name: Str) -> T {
 // Pages beyond the catalog's count are from a run that was killed before it committed them. They're
 // ignored, and written over when the table next grows.
 fn read_engine(folder: io.Folder, catalog: Catalog, outcomes: Outcomes) -> Engine {
-  claim if succeeds { result.sessions.is_empty() }
+  claim if succeeds { result.sessions.is_empty() and result.is_checked }
+  claim if succeeds { result.ages == catalog.ages }
 
   // What has committed is exactly what the saved outcomes say. The rest has been rolled back.
   claim if succeeds {

@@ -53,6 +53,20 @@ pub type Engine {
     }
   }
 
+  // A session needs outcomes from the oldest writer that it lists, which hasn't been rolled back.
+  claim every _, transaction in @sessions { transaction.is_in_order(@ledger.ring) }
+  claim every _, transaction in @sessions { transaction.needs_its_floor(@ledger) }
+
+  // A protected session never writes.
+  claim every _, transaction in @sessions {
+    if transaction.is_protected { transaction.number is none }
+  }
+
+  // The check of ages is skipped only when it would do nothing.
+  claim @ages.fits(@ledger.ring)
+  claim if @is_checked { @has_none_due() }
+  claim every _, transaction in @sessions { transaction.serial < @sessions_begun }
+
   // Nothing runs outside a session, so only a session can hold freezing back.
   claim every stamp in @ledger.running {
     any _, transaction in @sessions { transaction.number == stamp }
@@ -67,10 +81,22 @@ pub type Engine {
   }
   claim every method except [finish] { @has_same_commits(old self) }
 
-  // No session is ended by force.
+  // Nothing but a commit or a rollback ends a session, or changes what it needs.
   claim every method except [finish] {
     every name, _ in old @sessions { @sessions.has(name) }
   }
+  claim every method except [finish] {
+    every name, was in old @sessions {
+      @sessions.get(name) is some(now)
+        and now.running == was.running
+        and now.ceiling == was.ceiling
+        and now.is_protected == was.is_protected
+    }
+  }
+
+pub spec fn Engine.has_none_due(self) -> Bool {
+  every _, transaction in @sessions { not @ages.is_due(transaction, @ledger) }
+}
 
 data SlotId { table: Int, place: Place }
 
@@ -102,11 +128,11 @@ spec fn is_written_form(
     and after == Version { ..before, deleter: writer }
 }
 
-spec fn Engine.looks_the_same_to(self, session: Str, was: Engine) -> Bool {
+pub spec fn Engine.looks_the_same_to(self, session: Str, was: Engine) -> Bool {
   every id: SlotId { @seen_at(id, session) == was.seen_at(id, session) }
 }
 
-spec fn Engine.has_same_commits(self, was: Engine) -> Bool {
+pub spec fn Engine.has_same_commits(self, was: Engine) -> Bool {
   every id: SlotId { @committed_at(id) == was.committed_at(id) }
 }
 
@@ -121,8 +147,9 @@ pub fn Engine.restore(
   ages: Ages,
 ) -> Engine {
   proved require every table in tables { table.is_tracked(ledger) }
-  proved require ledger.running.is_empty()
+  proved require ledger.running.is_empty() and ages.fits(ledger.ring)
   claim result.ledger == old ledger and identical(result.tables, old tables)
+  claim result.ages == ages and result.is_checked
 
   Engine { ledger, page_rows, tables, ages }
 }
@@ -131,6 +158,8 @@ pub fn Engine.restore(
 pub spec fn Engine.differs_only_in_marks(self, was: Engine) -> Bool {
   @ledger == was.ledger
     and identical(@sessions, was.sessions)
+    and @ages == was.ages
+    and @is_checked == was.is_checked
     and @tables.size == was.tables.size
     and every at, table in @tables {
       table.name == was.tables[at].name and table.pages == was.tables[at].pages
@@ -170,10 +199,15 @@ pub fn Engine.mark_warned(edit self, session: Str) { @sessions[session].was_warn
 // The sessions that are due to be ended or warned, in the order that they began. The list stops at
 // the first writer that's to be ended, since that may change the ages of those that began later.
 pub fn Engine.due_sessions(self) -> List<Text> {
+  claim result.is_empty() == @has_none_due()
+
   if @is_checked or @ages.are_off() { return [] }
 
   var last_turn = @sessions_begun
   for _, open in @sessions {
+    invariant last_turn == @sessions_begun
+      or any _, writer in @sessions { writer.serial == last_turn and @ages.ends(writer, @ledger) }
+
     if open.number is not none and @ages.ends(open, @ledger) {
       last_turn = min(last_turn, open.serial)
     }
@@ -187,12 +221,24 @@ pub fn Engine.due_sessions(self) -> List<Text> {
   names
 }
 
-pub fn Engine.mark_checked(edit self) { @is_checked = true }
+pub fn Engine.mark_checked(edit self) {
+  proved require @has_none_due()
+
+  @is_checked = true
+}
 
 pub fn Engine.begin(edit self, session: Str, is_protected: Bool = false) {
   claim fails == (old @sessions).has(session)
   claim if succeeds {
     @sessions.has(session) and every id: SlotId { @seen_at(id, session) == @committed_at(id) }
+  }
+
+  claim if succeeds {
+    @sessions[session].is_protected == is_protected
+      and @sessions[session].ceiling == @ledger.next()
+      and every stamp: Stamp {
+        @sessions[session].running.has(stamp) == @ledger.running.has(stamp)
+      }
   }
 
   if @sessions.has(session) { fail Refusal.already_open }
@@ -211,6 +257,16 @@ pub fn Engine.finish(edit self, session: Str, commits: Bool) -> Stamp? {
   claim if succeeds { result == (old @sessions)[session].number }
   claim if succeeds and result is none { @has_same_commits(old self) }
 
+  // The other sessions stop needing the numbers that have been rolled back, and no others.
+  claim every name, other in @sessions { other.is_raised_form_of((old @sessions)[name], @ledger) }
+
+  claim @ages == old @ages
+  claim if fails or result is none {
+    @ledger == old @ledger
+      and @is_checked == old @is_checked
+      and every name, other in old @sessions { name == session or @sessions.get(name) == other }
+  }
+
   // A commit adds the versions that the session created, takes away those that it deleted, and
   // leaves the rest.
   claim if succeeds and commits and result is some(stamp) {
@@ -228,14 +284,38 @@ pub fn Engine.finish(edit self, session: Str, commits: Bool) -> Stamp? {
   stamp = try transaction.number
   @ledger.finish(stamp, commits)
   @is_checked = false
-  if not commits {
-    first_unfinished = @ledger.first_unfinished()
-    for _, edit other in @sessions {
-      if other.floor == stamp { other.raise_floor(first_unfinished, @ledger) }
-    }
+  if not commits { raise_floors(edit @sessions, stamp, @ledger) }
+  stamp
+}
+
+// Lets each session whose floor has just been rolled back move on from it.
+fn raise_floors(edit sessions: Map<Text, Transaction>, rolled_back: Stamp, ledger: Ledger) {
+  proved require every _, open in sessions {
+    open.is_sound(ledger) and (open.floor == rolled_back or open.needs_its_floor(ledger))
   }
 
-  stamp
+  claim every name: Text { sessions.has(name) == (old sessions).has(name) }
+  claim every name, open in sessions {
+    open.is_sound(ledger)
+      and open.needs_its_floor(ledger)
+      and open.is_raised_form_of((old sessions)[name], ledger)
+  }
+
+  first_unfinished = ledger.first_unfinished()
+  for _, edit open in sessions {
+    invariant every name: Text { sessions.has(name) == (old sessions).has(name) }
+    invariant every name, other in sessions {
+      if _rest.has(name) {
+        other == (old sessions)[name]
+      } else {
+        other.is_sound(ledger)
+          and other.needs_its_floor(ledger)
+          and other.is_raised_form_of((old sessions)[name], ledger)
+      }
+    }
+
+    if open.floor == rolled_back { open.raise_floor(first_unfinished, ledger) }
+  }
 }
 
 // A read needs no headroom, and conflicts with nobody.
@@ -273,6 +353,7 @@ pub fn Engine.scan(self, session: Str, table_name: Str) -> List<(Text, Text)> {
 // Sets the key's value, or deletes its row if `value` is none. Returns whether it had a row.
 pub fn Engine.write(edit self, session: Str, table_name: Str, key: Str, value: Str?) -> Bool {
   claim if fails { identical(self, old self) }
+  claim (fails :protected) == ((old @sessions).get(session) is some(open) and open.is_protected)
   claim if fails :out_of_numbers { @lacks_a_number_for(session) }
 
   // No other session can tell.
@@ -354,6 +435,7 @@ pub spec fn Engine.lacks_a_number_for(self, session: Str) -> Bool {
 
 // The session's transaction number, which it's given now if it has none yet.
 pub fn Engine.writer_number(edit self, session: Str) -> Stamp {
+  proved require if @sessions.get(session) is some(writer) { not writer.is_protected }
   claim if succeeds {
     @ledger.holds(result) and @sessions.has(session) and @sessions[session].number == result
   }
@@ -471,6 +553,8 @@ pub fn Engine.freeze(edit self, pages: [PageId]) -> Freeze {
         and every _, reader in @sessions { reader.sees(creator, old @ledger) }
     }
   }
+
+  claim @ages == old @ages and @is_checked == old @is_checked
 
   // No open session can tell that it happened.
   claim identical(@sessions, old @sessions)

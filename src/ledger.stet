@@ -15,6 +15,9 @@ pub type Ledger {
   pub readonly laps: Int = 0,
 } where ring.has(oldest) and committed.size <= ring.capacity()
   claim every stamp in @running { @holds(stamp) and not @committed[@position(stamp)] }
+  claim every later in 0..@running.size {
+    every earlier in 0..later { @ring.precedes(@running[earlier], @running[later]) }
+  }
 
 pub fn Ledger.new(ring: Ring) -> Ledger { Ledger { ring } }
 

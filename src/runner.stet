@@ -1,7 +1,7 @@
 // Runs statements on a database, and words the replies.
 import ./ages { Threshold, least_age }
 import ./database { Database }
-import ./engine { Refusal }
+import ./engine { Engine, Refusal }
 import ./planner
 import ./reports
 import ./ring { Stamp }
@@ -26,13 +26,33 @@ pub spec fn Runner.is_between_statements(self) -> Bool {
   not @database.engine.sessions.has(unnamed)
 }
 
-// Whether rule 6 of NOTES.md lets a writer be refused a number now.
+// Whether the unnamed session has a number. If not, rolling it back changes nobody's age.
+spec fn Runner.is_unnamed_writing(self) -> Bool {
+  @database.engine.sessions.get(unnamed) is some(transaction) and transaction.number is not none
+}
+
+// Whether rules 6 and 7 of NOTES.md let a writer be refused a number now.
 spec fn Runner.may_run_out(self) -> Bool {
   engine = @database.engine
   engine.ledger.headroom() == 0
     and (not @freezes_automatically or any name, transaction in engine.sessions {
-      name != unnamed and transaction.floor == engine.ledger.oldest
+      name != unnamed
+        and transaction.floor == engine.ledger.oldest
+        and (engine.ages.limit is none or transaction.is_protected)
     })
+}
+
+// Whether rule 8 lets the limit end this session.
+spec fn has_reached_limit(engine: Engine, session: Str) -> Bool {
+  engine.sessions.get(session) is some(transaction)
+    and not transaction.is_protected
+    and engine.ages.limit is some(limit)
+    and engine.ledger.age(transaction.floor) >= limit
+}
+
+spec fn is_named_by(statement: Statement, session: Str) -> Bool {
+  (statement is :in_session(name, _) and name == session)
+    or (statement is :end(name) and name == session)
 }
 
 pub fn Runner.new(take database: Database, freezes_automatically: Bool) -> Runner {
@@ -49,10 +69,26 @@ pub fn Runner.settle(edit self) -> Text {
 
 pub fn Runner.run(edit self, statement: Statement) {
   proved require @is_between_statements() and statement.has_proper_name()
-  claim if succeeds { @is_between_statements() }
+  proved require @database.engine.is_checked
+  claim if succeeds { @is_between_statements() and @database.engine.is_checked }
+
+  // No session is left open at the limit, unless it's protected.
+  claim if succeeds {
+    every name: Text { not has_reached_limit(@database.engine, name) }
+  }
+
+  // A session ends only by a statement that names it, or by reaching the limit.
+  claim before Engine.finish(engine, session, _) {
+    session == unnamed or is_named_by(statement, session) or has_reached_limit(engine, session)
+  }
+
+  // Nothing is read or written for a transaction that was ended or refused.
+  claim if statement is :in_session(name, _) and (old @failed).has(name) {
+    Runner.carry_out never called
+  }
 
   // With automatic freezing, a writer is refused a number only while a session of the script is in
-  // the way.
+  // the way. With a limit too, that's a protected one.
   claim before Runner.explain(runner, refusal) {
     if refusal is :out_of_numbers { runner.may_run_out() }
   }
@@ -79,8 +115,13 @@ pub fn Runner.close_sessions(edit self) {
 
 fn Runner.carry_out(edit self, statement: Statement) -> Text {
   proved require @is_between_statements() and statement.has_proper_name()
+  proved require @database.engine.is_checked
   claim if succeeds { @is_between_statements() }
-  claim if fails Refusal.out_of_numbers { @may_run_out() }
+  claim if fails Refusal.out_of_numbers { @may_run_out() and not @is_unnamed_writing() }
+  claim before Engine.finish(engine, session, _) {
+    session == unnamed or is_named_by(statement, session) or has_reached_limit(engine, session)
+  }
+
   claim before Runner.explain(runner, refusal) {
     if refusal is :out_of_numbers { runner.may_run_out() }
   }
@@ -137,7 +178,7 @@ fn Runner.access(edit self, session: Str, access: Access) -> Text {
     @database.engine.sessions.has(name) == (old @database.engine).sessions.has(name)
   }
 
-  claim if fails Refusal.out_of_numbers { @database.engine.ledger.headroom() == 0 }
+  claim if fails Refusal.out_of_numbers { @database.engine.lacks_a_number_for(session) }
   claim if fails Refusal.out_of_numbers and @freezes_automatically {
     @database.engine.is_blocked() and identical(@database.engine, old @database.engine)
   }
@@ -168,17 +209,24 @@ fn Runner.access(edit self, session: Str, access: Access) -> Text {
 
 // Commits transactions that write nothing, to move the counter on.
 fn Runner.burn(edit self, count: Int) -> Text {
-  proved require @is_between_statements()
+  proved require @is_between_statements() and @database.engine.is_checked
   claim if succeeds { @is_between_statements() }
   claim never fails Refusal.out_of_numbers
+  claim before Engine.finish(engine, session, _) {
+    session == unnamed or has_reached_limit(engine, session)
+  }
+
   claim before Runner.explain(runner, refusal) {
     if refusal is :out_of_numbers { runner.may_run_out() }
   }
 
   for burned in 0..count {
+    invariant @is_between_statements() and @database.engine.is_checked
+
     @database.engine.begin(unnamed)
     @freeze_if_due()
     _ = @database.engine.writer_number(unnamed) catch refusal {
+      prove if refusal is :out_of_numbers { @may_run_out() and not @is_unnamed_writing() }
       return "burned {burned} of {count}, then {@refuse(unnamed, refusal)}"
     }
 
@@ -226,6 +274,10 @@ fn Runner.set_age(edit self, threshold: Threshold, new_age: NewAge) -> Text {
 // Ends or warns each session that's old enough when its turn comes. A session's age never depends
 // on one that began later, so each round goes on from where the last one stopped.
 fn Runner.check_ages(edit self) {
+  claim @database.engine.is_checked and @freezes_automatically == old @freezes_automatically
+  claim every name, _ in @database.engine.sessions { (old @database.engine).sessions.has(name) }
+  claim before Engine.finish(engine, session, _) { has_reached_limit(engine, session) }
+
   loop {
     due = @database.engine.due_sessions()
     if due.is_empty() { break }
@@ -249,6 +301,16 @@ fn Runner.check_age(edit self, session: Str) {
 
 // Rolls back a session by force, and returns the line that says so.
 fn Runner.end(edit self, session: Str) -> Text {
+  claim not @database.engine.sessions.has(session) and @failed.has(session)
+
+  // It leaves no write behind, and every other session stays open and sees what it saw.
+  claim @database.engine.has_same_commits(old @database.engine)
+  claim every name, _ in (old @database.engine).sessions {
+    name == session
+      or (@database.engine.sessions.has(name)
+        and @database.engine.looks_the_same_to(name, old @database.engine))
+  }
+
   engine = @database.engine
   age = engine.sessions[session].age(engine.ledger)
   @roll_back(session)
@@ -258,6 +320,13 @@ fn Runner.end(edit self, session: Str) -> Text {
 
 // Rolls back the session's transaction, if it has one, and returns the reply.
 fn Runner.refuse(edit self, session: Str, refusal: Refusal) -> Text {
+  claim before Runner.explain(runner, explained) {
+    explained == refusal
+      and if (old self).may_run_out() and not (old self).is_unnamed_writing() {
+        runner.may_run_out()
+      }
+  }
+
   @has_refused = true
 
   // The unnamed session ends first, so that it isn't listed as a blocker. Any other may be one.

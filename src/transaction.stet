@@ -1,6 +1,6 @@
 // A transaction, and the snapshot that decides whose work it sees.
 import ./ledger { Ledger }
-import ./ring { Stamp }
+import ./ring { Ring, Stamp }
 
 pub type Transaction {
   // Everything before `floor` had finished when the snapshot was taken, or has been rolled back
@@ -33,12 +33,46 @@ pub spec fn Transaction.leaves_out_running(self, ledger: Ledger) -> Bool {
   }
 }
 
+// Whether `running` goes back from the ceiling to the floor.
+pub spec fn Transaction.is_in_order(self, ring: Ring) -> Bool {
+  @floor == (@running.last() else @ceiling)
+    and (every stamp in @running { ring.has(stamp) and ring.precedes(stamp, @ceiling) })
+    and every older in 0..@running.size {
+      every newer in 0..older { ring.precedes(@running[older], @running[newer]) }
+    }
+}
+
+pub spec fn Transaction.is_sound(self, ledger: Ledger) -> Bool {
+  @is_known(ledger) and @leaves_out_running(ledger) and @is_in_order(ledger.ring)
+}
+
+// Whether its floor is its ceiling, or else a number that hasn't been rolled back.
+pub spec fn Transaction.needs_its_floor(self, ledger: Ledger) -> Bool {
+  @floor == @ceiling or (ledger.holds(@floor) and not ledger.is_rolled_back(@floor))
+}
+
+// Whether it's `was`, apart from having dropped writers that were rolled back. It sees the same
+// work.
+pub spec fn Transaction.is_raised_form_of(self, was: Transaction, ledger: Ledger) -> Bool {
+  self == Transaction { ..was, floor: @floor, running: @running }
+    and ledger.is_in_order(was.floor, @floor)
+    and (every stamp in @running { was.running.has(stamp) })
+    and (every stamp in was.running {
+      @running.has(stamp) or (ledger.holds(stamp) and ledger.is_rolled_back(stamp))
+    })
+    and every stamp: Stamp {
+      if ledger.holds(stamp) { @sees(stamp, ledger) == was.sees(stamp, ledger) }
+    }
+}
+
 pub fn Transaction.begin(
   ledger: Ledger,
   is_protected: Bool = false,
   serial: Int = 0,
 ) -> Transaction {
   claim result.is_known(ledger) and result.leaves_out_running(ledger) and result.number is none
+  claim result.is_in_order(ledger.ring) and result.ceiling == ledger.next()
+  claim every stamp: Stamp { result.running.has(stamp) == ledger.running.has(stamp) }
 
   // It sees exactly the transactions that have committed, wherever the counter stands.
   claim every stamp: Stamp {
@@ -54,6 +88,11 @@ pub fn Transaction.begin(
 // snapshot has no need of their outcomes. The caller finds `first_unfinished` once for all
 // sessions, since asking whether each number is running would go through all the writers again.
 pub fn Transaction.raise_floor(edit self, first_unfinished: Stamp, ledger: Ledger) {
+  proved require @is_sound(ledger)
+  proved require first_unfinished == ledger.next() or ledger.running.has(first_unfinished)
+  proved require every stamp in ledger.running { ledger.is_in_order(first_unfinished, stamp) }
+  claim @is_sound(ledger) and @needs_its_floor(ledger) and @is_raised_form_of(old self, ledger)
+
   while @running.last() is some(stamp)
       and stamp != first_unfinished
       and not ledger.is_committed(stamp) {
