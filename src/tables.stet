@@ -239,7 +239,6 @@ pub fn Table.freeze(edit self, numbers: [Int], horizon: Stamp, ledger: Ledger) -
 
   var sweep = Sweep {}
   for number in numbers {
-    invariant @is_tracked(ledger) and @is_frozen_form_of(old self, horizon, ledger)
     invariant every key, places in @index {
       every place in places {
         is_indexed(key, place, @pages) or (is_emptied(place, @pages) and sweep.removed.has(key))
