@@ -178,6 +178,9 @@ pub fn Engine.create_table(edit self, name: Str) {
 }
 
 pub fn Engine.set_ages(edit self, ages: Ages) {
+  claim succeeds == ages.fits(@ledger.ring)
+  claim @ages == if succeeds { ages } else { old @ages }
+
   if not ages.fits(@ledger.ring) { fail Refusal.bad_age }
   @ages = ages
   @is_checked = false
@@ -285,6 +288,13 @@ pub fn Engine.finish(edit self, session: Str, commits: Bool) -> Stamp? {
   @ledger.finish(stamp, commits)
   @is_checked = false
   if not commits { raise_floors(edit @sessions, stamp, @ledger) }
+
+  // The other writers keep their numbers, so whatever is still running has a session.
+  prove every name, was in old @sessions {
+    name == session or (@sessions.get(name) is some(now) and now.number == was.number)
+  }
+
+  prove every other in @ledger.running { other != stamp and (old @ledger).running.has(other) }
   stamp
 }
 
