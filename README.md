@@ -49,14 +49,42 @@ line or script, and 3 if the database or the output failed.
 | `put TABLE KEY VALUE`, `delete TABLE KEY` | Writes a row. The value is the rest of the line |
 | `get TABLE KEY`, `scan TABLE` | Reads a row, or all of them in order |
 | `NAME: begin`, `NAME: commit`, `NAME: rollback` | Starts or ends a session's transaction |
+| `NAME: begin protected` | Starts a session that only reads, and that the limit never ends |
 | `NAME: put …`, and the same with `delete`, `get` and `scan` | Works in that session. With no name, each is a transaction of its own |
+| `end NAME` | Rolls that session back by force. Its later statements are refused, up to its `commit` or `rollback` |
+| `warn N`, `warn off` | Sets or clears the age at which a session is warned, once for each transaction |
+| `limit N`, `limit off` | Sets or clears the age at which a session is ended |
 | `burn N` | Uses up N transaction numbers |
 | `freeze`, `freeze N` | Freezes every page that it can, or the N oldest, and trims the outcomes |
 | `status` | Shows the headroom, and the sessions that hold freezing back |
 | `pages TABLE` | Shows each page's oldest stamp, and every version on it |
 
 A line that starts with `#` is a comment. *Headroom* is how many more writers can get a number before
-a freeze, and a stamp's *age* is how many numbers have been given out from it on.
+a freeze, and a stamp's *age* is how many numbers have been given out from it on. A session's age is
+that of the oldest number that was running when it began and hasn't been rolled back since, or else of
+the number that was next.
+
+## Sessions that stay open too long
+One forgotten session can stop every writer. To prevent that, set a limit, and run backups in
+protected sessions, which are then the only ones that can keep freezing from making room. Both ages
+are off at first, go from 2 to the largest headroom, and are kept in the database.
+
+    > warn 3
+    ages: warn 3, limit off
+    > limit 5
+    ages: warn 3, limit 5
+    > audit: begin
+    audit: began
+    > burn 20
+    burned 20
+    audit: warning: age 3
+    audit: ended at age 5; rolled back
+
+Sessions are checked after every statement and each burned number, in the order that they began. One
+whose age comes from a writer that's still open isn't warned, since that writer is to blame.
+
+A database from before these settings opens with both off. Once this version has written its catalog,
+an older one reports that file as damaged.
 
 ## How it works
 Start with src/ring.stet for the numbers, src/engine.stet for freezing, and src/database.stet for the
@@ -64,7 +92,9 @@ files. A run holds the whole database in memory, about 250 MB for a million shor
 only the pages that changed.
 
 - Each snapshot lists the writers that were open. The most that there can be, 32,767 at once, take
-  1 GB, and each session that begins then takes 64 KB more.
+  1 GB, and each session that begins then takes 64 KB more. Rolling a writer back goes through
+  every open session, so undoing all of those, the oldest first, takes about ten seconds.
+- While an age is set, giving out a number or finishing a writer goes through every open session too.
 - A write may go through every slot of its page, so keep `--page-rows` to a few thousand.
 - Reading a key goes through the versions that are newer than the session's snapshot or were rolled
   back, which is at most one for each number in use.
@@ -91,6 +121,19 @@ so they don't rule out a panic. A *row* below is one version of a key, in one sl
 - A scan gives all the rows that its session sees, and no others. A value that `get` gives is one that
   its session sees under that key. The engine refuses neither if the session and the table exist.
 
+**Ages and endings**
+- A session needs outcomes from the oldest number that was running when it began and hasn't been
+  rolled back since, or else from the number that was next.
+- With a limit set and automatic freezing on, a writer runs out of numbers only while a protected
+  session needs the oldest outcome that's kept. After each statement, only protected sessions are
+  open at or past the limit.
+- A statement ends a session only if it names that session, or if the session has reached the limit
+  and isn't protected.
+- Ending a session changes neither which rows are committed nor which another session sees. It's
+  marked as rolled back, and none of its statements is carried out while it's marked. How long the
+  mark stays is only tested.
+- The engine refuses every write of a protected session, and never gives it a number.
+
 **Freezing**
 - A row is frozen only if it was committed and every open snapshot sees its creation.
 - Freezing and trimming change neither which rows are committed nor which an open session sees,
@@ -115,6 +158,8 @@ so they don't rule out a panic. A *row* below is one version of a key, in one sl
 - That a session sees at most one row for a key, that `get` and a write find it, and which writes
   are refused as conflicts. Replies are compared with a model whose numbers never wrap, with
   automatic freezing on and off. So are the headroom and the blockers' names in reports and refusals.
+- When a session is warned, the order of the check's lines, and that the ages are durable before
+  their reply. The model covers the first two, and simulated failures the last.
 - How early freezing is due, which pages it leaves alone or takes first, and that slots are used again.
 - How many versions a read goes through, and that `init` keeps what's left of a database.
 - That each statement makes the right calls of the engine, what a session may do after a refusal, the
@@ -122,6 +167,7 @@ so they don't rule out a panic. A *row* below is one version of a key, in one sl
 
 ## What's checked at run time
 When a database is opened, it's checked that each file's checksum is right, that every stamp fits the
-outcomes, and that no key has two committed rows. That can't catch every mix of files from different
-backups, and a copy that's made during a run is such a mix. So copy the folder as a whole, while no
-run has it open. On Linux, `flock data cp -r data backup` waits for that, and keeps runs out.
+outcomes, that the ages fit the counter, and that no key has two committed rows. That can't catch every
+mix of files from different backups, and a copy that's made during a run is such a mix. So copy the
+folder as a whole, while no run has it open. On Linux, `flock data cp -r data backup` waits for that,
+and keeps runs out.
