@@ -1,8 +1,10 @@
 # Notes
 
 ## Open questions
-- **Should a `put` or `delete` that's refused still start a freeze that's due?** It always has, and
-  one in a protected session does too. Only `status`, `pages` and `freeze` can tell.
+- **What should `commit frozen` do while another session is open?** It's meant to leave its pages
+  wholly frozen, but that session's snapshot doesn't see the commit, so rule 4 forbids it. The rule
+  wins. It commits, and freezes its pages only as far as `freeze` could, which leaves its own rows
+  to a later freeze. The reply counts just what was done, and may say `froze 0 pages`.
 
 ## Rules that must always hold
 1. A committed row never disappears because the counter wrapped, and a deleted or rolled back one
@@ -20,6 +22,9 @@
 8. A session is ended by force only by `end`, or by reaching the limit while it isn't protected.
 9. An ended transaction leaves no write behind and never reads again, and ending it changes nothing
    that another session reads.
+10. `commit frozen` commits exactly what `commit` would.
+11. `commit frozen` freezes no page that its transaction didn't write on.
+12. The counts in the reply to `commit frozen` say what was really done.
 
 ## Other rules that a user would notice
 - A snapshot is taken at `begin`. A transaction gets its number at its first write, so readers use
@@ -31,7 +36,16 @@
 - At most half the counter, less one, is in use at once. With no headroom, reads, freezes and writers
   that already have a number go on.
 - Automatic freezing runs before a write, once a quarter of the counter is in use. It prints nothing,
-  and skips pages whose stamps are all within the last eighth.
+  and skips pages whose stamps are all within the last eighth. A `put` or `delete` that's refused
+  still starts a freeze that's due, also in a protected session.
+- `commit frozen` takes the pages on which its transaction created or deleted a version, in every
+  table. With no other session open, it leaves them wholly frozen, earlier rows included. It then
+  trims as `freeze` does, even if it froze no page. It needs no headroom, and `--manual-freeze` makes
+  no difference.
+- If its transaction wrote nothing, was refused or ended, or isn't open, `commit frozen` does just
+  what `commit` does, and neither freezes nor trims.
+- A freeze's reply counts each page that it changed, even if newer stamps are left on it. A version
+  that it removes isn't also counted as frozen.
 - `freeze N` takes equally old pages in the order that their tables were made, and then by number.
 - Freezing a page also removes the versions on it that nobody can see. Their slots are used again,
   and a table never loses pages.
