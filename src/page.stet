@@ -51,6 +51,11 @@ pub fn Page.restore(take slots: List<Version?>, ledger: Ledger) -> Page {
   Page { slots, oldest }
 }
 
+// Whether this transaction created or deleted a version that's on the page.
+pub fn Page.has_stamp(self, stamp: Stamp) -> Bool {
+  @slots.any(slot => slot is some(version) and version.has_stamp(stamp))
+}
+
 // The first slot that's free, if the page has `slot_count` of them.
 pub fn Page.free_slot(self, slot_count: Int) -> Int? {
   @slots.find_where(slot => slot is none)

@@ -14,6 +14,12 @@ pub fn freezable_pages(engine: Engine) -> List<PageId> {
   pages_before(engine.horizon(), engine)
 }
 
+// The freezable pages on which this transaction created or deleted a version. Its stamps mark them,
+// since nothing takes a stamp off while its transaction is running.
+pub fn pages_written_by(writer: Stamp, engine: Engine) -> List<PageId> {
+  freezable_pages(engine).filter(id => engine.tables[id.table].pages[id.page].has_stamp(writer))
+}
+
 // The pages to freeze before a write, or none if it isn't time to. An empty list means that
 // trimming alone will free some numbers.
 //

@@ -62,6 +62,22 @@ test "freezing when it's due keeps writers going" {
   }
 }
 
+test "a writer's pages are those where it created or deleted a version, if they can be frozen" {
+  var engine = two_tables()
+  for key in ["a", "b"] { commit_row(edit engine, "t", key) }
+  engine.begin("load")
+  _ = engine.write("load", "t", "b", none)
+  _ = engine.write("load", "u", "a", "1")
+  commit_row(edit engine, "u", "b")
+  engine.begin("reader")
+  expect engine.finish("load", true) == 2
+
+  // While the reader is open, only the creation of t's b can be frozen.
+  expect pages_written_by(2, engine) == [id(0, 1)]
+  _ = engine.finish("reader", true)
+  expect pages_written_by(2, engine) == [id(0, 1), id(1, 0)]
+}
+
 test "the sessions with the oldest snapshot are the blockers" {
   var engine = two_tables()
   engine.begin("bob")
