@@ -89,8 +89,11 @@ test "a refusal undoes its whole transaction, and the rest of it is refused" wit
 }
 
 test "only a commit or a rollback ends a transaction that was refused" with scenarios {
-  (ending, reply) =
-    each(("commit", "refused: the transaction was rolled back"), ("rollback", "rolled back"))
+  (ending, reply) = each(
+    ("commit", "refused: the transaction was rolled back"),
+    ("commit frozen", "refused: the transaction was rolled back"),
+    ("rollback", "rolled back"),
+  )
   transcript = """
     > ann: begin
     ann: began
@@ -515,6 +518,103 @@ test "only a write freezes automatically, and a freeze counts the rows of every 
     expect run_command("run db", input: script).stdout
       .ends_with("froze 2 pages: 2 frozen, 2 removed, 4 outcomes trimmed, headroom 7\n")
   })
+}
+
+test "commit frozen freezes the whole of its own pages, and no others" with scenarios {
+  transcript = """
+    > put t a 1
+    put a, committed as 0
+    > put t b 1
+    put b, committed as 1
+    > put t c 1
+    put c, committed as 2
+    > load: begin
+    load: began
+    > load: put t d 1
+    load: put d
+    > load: commit frozen
+    load: committed as 3; froze 1 page: 2 frozen, 0 removed, 0 outcomes trimmed, headroom 3
+    > pages t
+    2 pages in t
+      page 0: oldest stamp 0 (age 4)
+        a = 1  [created by 0]
+        b = 1  [created by 1]
+      page 1: frozen
+        c = 1  [frozen]
+        d = 1  [frozen]
+    """
+  with_database(() => check(transcript, options: each("", "--manual-freeze")))
+}
+
+test "commit frozen with nothing written neither freezes nor trims" with scenarios {
+  transcript = """
+    > burn 4
+    burned 4
+    > ann: {each("begin", "begin protected")}
+    ann: began
+    > ann: commit frozen
+    ann: committed, with nothing written
+    > freeze
+    froze 0 pages: 0 frozen, 0 removed, 4 outcomes trimmed, headroom 7
+    """
+  with_database(() => check(transcript))
+}
+
+test "commit frozen does only what an open session can't notice, and counts just that"
+    with scenarios {
+  transcript = """
+    > put t a 1
+    put a, committed as 0
+    > reader: {each("begin", "begin protected")}
+    reader: began
+    > load: begin
+    load: began
+    > load: put t a 2
+    load: put a
+    > load: put t b 2
+    load: put b
+    > load: commit frozen
+    load: committed as 1; froze 1 page: 1 frozen, 0 removed, 1 outcome trimmed, headroom 6
+    > pages t
+    2 pages in t
+      page 0: oldest stamp 1 (age 1)
+        a = 1  [frozen; deleted by 1]
+        a = 2  [created by 1]
+      page 1: oldest stamp 1 (age 1)
+        b = 2  [created by 1]
+    > reader: scan t
+    reader: 1 row in t
+      a = 1
+    > reader: commit
+    reader: committed, with nothing written
+    > freeze
+    froze 2 pages: 2 frozen, 1 removed, 1 outcome trimmed, headroom 7
+    """
+  with_database(() => check(transcript))
+}
+
+test "of two loads that share a page, the last to commit freezes it" with scenarios {
+  transcript = """
+    > burn 1
+    burned 1
+    > ann: begin
+    ann: began
+    > ann: put t a 1
+    ann: put a
+    > bob: begin
+    bob: began
+    > bob: put t b 1
+    bob: put b
+    > ann: commit frozen
+    ann: committed as 1; froze 0 pages: 0 frozen, 0 removed, 1 outcome trimmed, headroom 5
+    > bob: get t a
+    bob: no row a
+    > get t b
+    no row b
+    > bob: commit frozen
+    bob: committed as 2; froze 1 page: 2 frozen, 0 removed, 2 outcomes trimmed, headroom 7
+    """
+  with_database(() => check(transcript))
 }
 
 test "a mistake in the script stops it, and keeps what had committed" with scenarios {

@@ -1,6 +1,6 @@
-// The replies to `status` and `pages`, and to a change of the ages.
+// The replies to `status` and `pages`, to a freeze and to a change of the ages.
 import ./ages { Ages }
-import ./engine { Engine }
+import ./engine { Engine, Freeze }
 import ./ledger { Ledger }
 import ./planner
 import ./ring { Stamp }
@@ -29,6 +29,12 @@ pub fn status(engine: Engine) -> Text {
   for table in engine.tables { lines.push(table_summary(table, ledger)) }
   lines.append(session_summaries(engine))
   lines.join("\n")
+}
+
+pub fn freeze_summary(done: Freeze, ledger: Ledger) -> Text {
+  "froze {done.pages.with_noun("page", "pages")}: {done.frozen} frozen, {done.removed} removed, "
+    + "{done.trimmed.with_noun("outcome", "outcomes")} trimmed, "
+    + "headroom {ledger.headroom()}"
 }
 
 pub fn ages_summary(ages: Ages) -> Text {

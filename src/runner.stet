@@ -163,9 +163,20 @@ fn Runner.take_step(edit self, session: Str, step: Step) -> Text {
       "began"
     }
     :commit => ending("committed", @database.engine.finish(session, true))
+    :commit_frozen => @commit_frozen(session)
     :rollback => ending("rolled back", @database.engine.finish(session, false))
     :access(access) => @access(session, access)
   }
+}
+
+// Commits, and then freezes the pages that the transaction wrote on. No session that's still open
+// sees this commit, so if there is one, the horizon keeps the new rows from being frozen.
+fn Runner.commit_frozen(edit self, session: Str) -> Text {
+  number = @database.engine.finish(session, true)
+  reply = ending("committed", number)
+  stamp = number else return reply
+  done = @database.freeze(planner.pages_written_by(stamp, @database.engine))
+  "{reply}; {reports.freeze_summary(done, @database.engine.ledger)}"
 }
 
 fn ending(verb: Str, number: Stamp?) -> Text {
@@ -241,9 +252,7 @@ fn Runner.freeze(edit self, max_pages: Int?) -> Text {
   var pages = planner.freezable_pages(@database.engine)
   if max_pages is some(limit) { pages.truncate(limit) }
   done = @database.freeze(pages)
-  "froze {done.pages.with_noun("page", "pages")}: {done.frozen} frozen, {done.removed} removed, "
-    + "{done.trimmed.with_noun("outcome", "outcomes")} trimmed, "
-    + "headroom {@database.engine.ledger.headroom()}"
+  reports.freeze_summary(done, @database.engine.ledger)
 }
 
 fn Runner.freeze_if_due(edit self) {
@@ -360,7 +369,7 @@ fn Runner.explain(self, refusal: Refusal) -> Text {
 }
 
 fn Runner.run_in_failed(edit self, session: Str, step: Step) {
-  if step is :commit | :rollback { _ = @failed.swap_remove(session) }
+  if step is :commit | :commit_frozen | :rollback { _ = @failed.swap_remove(session) }
   if step is not :rollback { @has_refused = true }
   @reply(
     session,

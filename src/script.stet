@@ -7,7 +7,7 @@ pub type Access =
   | put(table: Text, key: Text, value: Text)
   | delete(table: Text, key: Text)
 
-pub type Step = begin | begin_protected | commit | rollback | access(Access)
+pub type Step = begin | begin_protected | commit | commit_frozen | rollback | access(Access)
 
 // Digits that don't fit an Int are still an age, so they're refused and don't end the script.
 pub type NewAge = off | at(Int) | huge
@@ -69,6 +69,7 @@ fn parse_step(text: Str) -> Step? {
     ["begin"] => :begin
     ["begin", "protected"] => :begin_protected
     ["commit"] => :commit
+    ["commit", "frozen"] => :commit_frozen
     ["rollback"] => :rollback
     ["get", table, key] => :access(:get(table, key))
     ["scan", table] => :access(:scan(table))

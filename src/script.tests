@@ -2,6 +2,7 @@ expect parse("") is none
 expect parse("  # ann: begin") is none
 expect parse("ann: begin") == Statement.in_session("ann", :begin)
 expect parse("ann: begin protected") == Statement.in_session("ann", :begin_protected)
+expect parse("ann: commit \t frozen") == Statement.in_session("ann", :commit_frozen)
 expect parse("\tann:  get t  k ") == Statement.in_session("ann", :access(:get("t", "k")))
 expect parse("put t k  two  words # kept ") == Statement.alone(:put("t", "k", "two  words # kept"))
 expect parse("delete t k:") == Statement.alone(:delete("t", "k:"))
@@ -28,6 +29,10 @@ expect parse(": begin") fails :empty_session
 expect parse("commit") fails :needs_session
 expect parse("begin protected") fails :needs_session
 expect parse("ann: begin quietly") fails :unknown
+expect parse("commit frozen") fails :needs_session
+expect parse("ann: commit freeze") fails :unknown
+expect parse("ann: commit frozen now") fails :unknown
+expect parse("ann: rollback frozen") fails :unknown
 expect parse("ann: freeze") fails :not_in_session
 expect parse("end") fails :unknown
 expect parse("ann: end bob") fails :not_in_session
