@@ -1117,3 +1117,172 @@ test "the owner's examples of sessions that stay open too long" with scenarios {
     }
   })
 }
+
+// The owner's examples of freezing a load as it commits, which also share one database.
+const first_load = """
+  > create t
+  created t
+  > create u
+  created u
+  > put t a 1
+  put a, committed as 0
+  > burn 2
+  burned 2
+  > load: begin
+  load: began
+  > load: put t a 2
+  load: put a
+  > load: put t b 2
+  load: put b
+  > load: put t c 2
+  load: put c
+  > load: put t d 2
+  load: put d
+  > load: put t e 2
+  load: put e
+  > load: commit frozen
+  load: committed as 3; froze 2 pages: 5 frozen, 1 removed, 1 outcome trimmed, headroom 7
+  """
+
+const load_beside_other_pages = """
+  > pages t
+  2 pages in t
+    page 0: frozen
+      a = 2  [frozen]
+      b = 2  [frozen]
+    page 1: frozen
+      c = 2  [frozen]
+      d = 2  [frozen]
+      e = 2  [frozen]
+  > put u x 1
+  put x, committed as 4
+  > put t f 1
+  put f, committed as 5
+  > undo: begin
+  undo: began
+  > undo: put t g lost
+  undo: put g
+  > undo: rollback
+  undo: rolled back as 6
+  > load: begin
+  load: began
+  > load: put t h 1
+  load: put h
+  > load: commit frozen
+  load: committed as 7; froze 1 page: 1 frozen, 1 removed, 0 outcomes trimmed, headroom 3
+  > pages t
+  3 pages in t
+    page 0: oldest stamp 5 (age 3)
+      f = 1  [created by 5]
+      a = 2  [frozen]
+      b = 2  [frozen]
+    page 1: frozen
+      c = 2  [frozen]
+      d = 2  [frozen]
+      e = 2  [frozen]
+    page 2: frozen
+      h = 1  [frozen]
+  > pages u
+  1 page in u
+    page 0: oldest stamp 4 (age 4)
+      x = 1  [created by 4]
+  > status
+  headroom: 3 of 7, or 7 after a freeze
+  blocked by: nobody
+  counter: next 8 of 0..15, wrapped 0 times
+  outcomes: 4 kept, from 4
+  table t: 3 pages, 1 unfrozen, oldest stamp 5 (age 3)
+  table u: 1 page, 1 unfrozen, oldest stamp 4 (age 4)
+  """
+
+const load_with_no_headroom = """
+  > w: begin
+  w: began
+  > w: delete t c
+  w: deleted c
+  > w: put u y 1
+  w: put y
+  > w: put u y 2
+  w: put y
+  > burn 2
+  burned 2
+  > put u z 1
+  refused: out of transaction numbers until the next freeze
+  > w: commit frozen
+  w: committed as 8; froze 2 pages: 2 frozen, 2 removed, 1 outcome trimmed, headroom 1
+  > put u z 1
+  put z, committed as 11
+  > scan t
+  6 rows in t
+    a = 2
+    b = 2
+    d = 2
+    e = 2
+    f = 1
+    h = 1
+  > pages u
+  1 page in u
+    page 0: oldest stamp 11 (age 1)
+      x = 1  [frozen]
+      z = 1  [created by 11]
+      y = 2  [frozen]
+  """
+
+const nothing_to_commit = """
+  > r: begin
+  r: began
+  > r: delete t nothing
+  r: no row nothing
+  > r: commit frozen
+  r: committed, with nothing written
+  > p: begin protected
+  p: began
+  > p: commit frozen
+  p: committed, with nothing written
+  > p: commit frozen
+  p: refused: no transaction is open
+  > w: begin
+  w: began
+  > w: put t q lost
+  w: put q
+  > end w
+  w: ended at age 1; rolled back
+  > w: commit frozen
+  w: refused: the transaction was rolled back
+  > w: begin
+  w: began
+  > w: get t q
+  w: no row q
+  > w: commit
+  w: committed, with nothing written
+  > status
+  headroom: 5 of 7, or 7 after a freeze
+  blocked by: nobody
+  counter: next 13 of 0..15, wrapped 0 times
+  outcomes: 2 kept, from 11
+  table t: 3 pages, 1 unfrozen, oldest stamp 12 (age 1)
+  table u: 1 page, 1 unfrozen, oldest stamp 11 (age 2)
+  """
+
+test "the owner's examples of freezing a load as it commits" with scenarios {
+  scenarios.run(main, autostart: false, () => {
+    expect run_command("init db --bits 4 --page-rows 3") == CommandResult {}
+    check(first_load)
+    check(load_beside_other_pages)
+    check(load_with_no_headroom, exit_code: 1, options: "--manual-freeze")
+    check(nothing_to_commit, exit_code: 1)
+
+    extra_word = "w: begin\nw: put t q lost\nw: commit frozen now\n"
+    expect run_command("run db", input: extra_word) == CommandResult {
+      exit_code: 2,
+      stdout: "w: began\nw: put q\nw: rolled back, since the script ended\n",
+      stderr: "wrapdb: line 3: unknown statement, or the wrong number of words for it\n",
+    }
+
+    expect run_command("run db", input: "get t q\ncommit frozen\n") == CommandResult {
+      exit_code: 2,
+      stdout: "no row q\n",
+      stderr: "wrapdb: line 2: this needs a session, as in `ann: begin`\n",
+    }
+  })
+}
