@@ -3,6 +3,9 @@
 
 pub data Row { table: Text, key: Text }
 
+// A version as `pages` lists it, with its numbers as a user sees them. A frozen one has no creator.
+pub data Listed { row: Text, creator: Int?, deleter: Int? }
+
 type Session {
   rows: Map<Row, Text>,
   written: Set<Row> = Set(),
@@ -156,6 +159,63 @@ pub fn Model.freeze(edit self, page_ages: [Int], max_pages: Int?) -> (Int, Int?)
   @first_kept = first_kept
   (count, first_kept - was_kept)
 }
+
+// Does to the listed pages what `commit frozen` should, once `load` has committed, and returns its
+// report. Whatever an open session may still ask about is left as it is.
+pub fn Model.freeze_load(
+  edit self,
+  load: Int,
+  edit pages: List<List<Listed>>,
+  old_headroom: Int,
+) -> Text {
+  var changed = 0, frozen = 0, removed = 0
+  for edit page in pages {
+    if not page.any(version => version.creator == load or version.deleter == load) { continue }
+
+    var kept = page.filter(version => not @is_gone(version))
+    removed += page.size - kept.size
+    frozen += kept.count(version => @outcome(version.creator) is not none)
+    for edit version in kept {
+      if @outcome(version.creator) is not none { version.creator = none }
+      if @outcome(version.deleter) is not none { version.deleter = none }
+    }
+
+    if kept != page { changed += 1 }
+    page = kept
+  }
+
+  first_kept = @oldest_on(pages)
+  if @first_kept is not none { @first_kept = first_kept }
+  headroom = @headroom_from(first_kept)
+  "froze {changed.with_noun("page", "pages")}: {frozen} frozen, {removed} removed, "
+    + "{(headroom - old_headroom).with_noun("outcome", "outcomes")} trimmed, headroom {headroom}"
+}
+
+fn Model.is_gone(self, version: Listed) -> Bool {
+  @outcome(version.creator) == false or @outcome(version.deleter) == true
+}
+
+// Whether a listed number committed, or none while it's in question.
+fn Model.outcome(self, listed: Int?) -> Bool? {
+  number = @unwrapped(try listed)
+  if number < @oldest_in_question() { not @rolled_back.has(number) } else { none }
+}
+
+// The oldest number that's on one of these pages, or is in question.
+fn Model.oldest_on(self, pages: [List<Listed>]) -> Int {
+  var oldest = @oldest_in_question()
+  for page in pages {
+    for version in page {
+      if version.creator is some(listed) { oldest = min(oldest, @unwrapped(listed)) }
+      if version.deleter is some(listed) { oldest = min(oldest, @unwrapped(listed)) }
+    }
+  }
+
+  oldest
+}
+
+// The latest number that a user saw as this one.
+fn Model.unwrapped(self, listed: Int) -> Int { @next - (@next - listed) % @counter_size }
 
 fn Model.oldest_in_question(self) -> Int {
   @sessions.values().map(session => @first_needed(session)).min() else @next

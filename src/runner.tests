@@ -2,7 +2,7 @@
 import random
 import system { FakeDisk }
 import ./database
-import ./model { Model, Refused, Row }
+import ./model { Listed, Model, Refused, Row }
 import ./ring { Bits }
 import ./tables { PageRows }
 
@@ -19,6 +19,7 @@ unique type Trial {
   runner: Runner,
   model: Model,
   rng: random.Rng,
+  commits_frozen: Bool,  // whether most commits are `commit frozen`
   refusals: Set<Text> = Set(),
   notices: List<Text> = [],  // the check's lines that haven't been compared yet
   notice_kinds: Set<Text> = Set(),
@@ -68,6 +69,11 @@ fn Trial.begin_or_end(edit self, name: Str) {
   }
 
   commits = @rng.below(3) > 0
+  if commits and @commits_frozen and @rng.below(3) > 0 {
+    @commit_frozen(name)
+    return
+  }
+
   (word, verb) = if commits { ("commit", "committed") } else { ("rollback", "rolled back") }
   rest = if @model.finish(name, commits) is some(number) {
     " as {number}"
@@ -77,6 +83,44 @@ fn Trial.begin_or_end(edit self, name: Str) {
 
   expect @send("{name}: {word}") == "{name}: {verb}{rest}"
   @check_notices()
+}
+
+// Checks the whole reply, and every version on every page.
+fn Trial.commit_frozen(edit self, name: Str) {
+  var pages = @listed_pages()
+  headroom = @runner.database.engine.ledger.headroom()
+  rest = if @model.finish(name, true) is some(number) {
+    " as {number}; {@model.freeze_load(number, edit pages, headroom)}"
+  } else {
+    ", with nothing written"
+  }
+
+  expect @send("{name}: commit frozen") == "{name}: committed{rest}"
+  @check_notices()
+  expect @listed_pages() == pages
+}
+
+// The versions on each page of each table, as the reports give them.
+fn Trial.listed_pages(edit self) -> List<List<Listed>> {
+  var pages = List<List<Listed>>()
+  for table in table_names {
+    for line in @send("pages {table}").lines() {
+      if line.starts_with("  page ") { pages.push([]) }
+      (row, some(stamps)) = line.cut('[') else continue
+      creator = number_after("created by ", stamps)
+      deleter = number_after("deleted by ", stamps)
+      pages[pages.size - 1].push(Listed { row, creator, deleter })
+    }
+  }
+
+  pages
+}
+
+const number_end = ascii_set(",;]")
+
+fn number_after(words: Str, stamps: Str) -> Int? {
+  rest = try stamps.cut_text(words).1
+  rest.cut_in(number_end).0.to_int() else panic("a stamp is a number")
 }
 
 fn Trial.end(edit self, name: Str) {
@@ -220,14 +264,22 @@ fn Trial.check_everything(edit self) {
 
 // The sessions are left open, as a kill would leave them.
 fn restart(take trial: Trial) -> Trial {
-  Trial { runner, model, rng, refusals, notices, notice_kinds } = take trial
+  Trial { runner, model, rng, commits_frozen, refusals, notices, notice_kinds } = take trial
   var stopping = runner, restarted_model = model
   freezes_automatically = stopping.freezes_automatically
   _ = stopping.settle()
   _ = take stopping
   restarted_model.restart()
   restarted = Runner(database.open("db"), freezes_automatically)
-  Trial { runner: restarted, model: restarted_model, rng, refusals, notices, notice_kinds }
+  Trial {
+    runner: restarted,
+    model: restarted_model,
+    rng,
+    commits_frozen,
+    refusals,
+    notices,
+    notice_kinds,
+  }
 }
 
 // A session begins or ends once in about `patience` steps.
@@ -239,6 +291,7 @@ fn run_trial(
   patience: Int,
   steps: Int,
   sets_ages: Bool = false,
+  commits_frozen: Bool = false,
 ) -> Trial {
   database.create("db", bits, page_rows)
   runner = Runner(database.open("db"), freezes_automatically)
@@ -246,6 +299,7 @@ fn run_trial(
     runner,
     model: Model(1 << bits, freezes_automatically),
     rng: random.new(seed),
+    commits_frozen,
   }
 
   for table in table_names { _ = trial.send("create {table}") }
@@ -300,4 +354,26 @@ test "long runs that set ages agree too, and meet both warnings and endings" {
 test "short runs that set ages agree with the model" (seed: u32) {
   set_time_limit(120s)
   _ = run_trial(seed, 4, 2, each(true, false), 1, 60, sets_ages: true)
+}
+
+test "long runs that commit frozen agree with the model" {
+  set_time_limit(120s)
+  run_as_written()
+  (patience, sets_ages) = each((2, false), (3, true))
+  trial = run_trial(
+    each(0..2),
+    4,
+    each(1, 3),
+    each(true, false),
+    patience,
+    1000,
+    sets_ages,
+    commits_frozen: true,
+  )
+  expect trial.runner.database.engine.ledger.wraps() >= 3
+}
+
+test "short runs that commit frozen agree with the model" (seed: u32) {
+  set_time_limit(120s)
+  _ = run_trial(seed, 4, 2, each(true, false), 2, 60, commits_frozen: true)
 }
