@@ -747,8 +747,8 @@ fn rows_after(round: Int) -> Text {
 }
 
 // A transaction that changes a row in each table.
-fn round_script(round: Int) -> Text {
-  "w: begin\nw: put t round {round}\nw: put u round {round}\nw: commit\n"
+fn round_script(round: Int, ending: Str = "commit") -> Text {
+  "w: begin\nw: put t round {round}\nw: put u round {round}\nw: {ending}\n"
 }
 
 test "whatever fails during a freeze, every row stays as it was" with scenarios {
@@ -765,6 +765,17 @@ test "whatever fails, a commit that's frozen at once is kept whole or not at all
   with_database(() => {
     fill_to_the_limit()
     reply = simulate(() => run_command("run db", input: "{round_script(1)}freeze\n"))
+    rows = lasting_rows()
+    expect rows == rows_after(1)
+      or (rows == rows_after(0) and not reply.stdout.contains("committed"))
+  })
+}
+
+test "whatever fails, commit frozen keeps its transaction whole or not at all" with scenarios {
+  set_time_limit(120s)
+  with_database(() => {
+    fill_to_the_limit()
+    reply = simulate(() => run_command("run db", input: round_script(1, "commit frozen")))
     rows = lasting_rows()
     expect rows == rows_after(1)
       or (rows == rows_after(0) and not reply.stdout.contains("committed"))
