@@ -191,6 +191,11 @@ pub fn Database.freeze(edit self, pages: [PageId]) -> Freeze {
   }
 
   claim identical(@engine.sessions, old @engine.sessions)
+  claim if succeeds { @engine.has_same_commits(old @engine) }
+  claim if succeeds { @engine.has_frozen_just(pages, old @engine) }
+  claim if succeeds {
+    every name, _ in @engine.sessions { @engine.looks_the_same_to(name, old @engine) }
+  }
 
   // It frees as much as the engine's freeze does.
   claim every cutoff: Stamp {

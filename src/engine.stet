@@ -298,6 +298,13 @@ pub fn Engine.finish(edit self, session: Str, commits: Bool) -> Stamp? {
   stamp
 }
 
+// The engine as a plain commit of this session would leave it. Only claims use this.
+pub fn Engine.after_commit(self, session: Str) -> Engine {
+  var engine = self
+  _ = engine.finish(session, true)
+  engine
+}
+
 // Lets each session whose floor has just been rolled back move on from it.
 fn raise_floors(edit sessions: Map<Text, Transaction>, rolled_back: Stamp, ledger: Ledger) {
   proved require every _, open in sessions {
@@ -550,6 +557,19 @@ pub spec fn Engine.has_only_these_before(self, cutoff: Stamp, pages: [PageId]) -
   }
 }
 
+// Whether only these pages differ from `was`, and they have no stamps left if no session is open.
+pub spec fn Engine.has_frozen_just(self, pages: [PageId], was: Engine) -> Bool {
+  @tables.size == was.tables.size and every table_number, table in @tables {
+    table.pages.size == was.tables[table_number].pages.size and every number, page in table.pages {
+      if pages.has(PageId { table: table_number, page: number }) {
+        page.oldest is none or not was.sessions.is_empty()
+      } else {
+        page == was.tables[table_number].pages[number]
+      }
+    }
+  }
+}
+
 // Freezes these pages up to the horizon, and then trims the outcomes that nothing needs any more.
 // Any choice of pages is safe. A poor one just frees fewer numbers.
 pub fn Engine.freeze(edit self, pages: [PageId]) -> Freeze {
@@ -565,6 +585,7 @@ pub fn Engine.freeze(edit self, pages: [PageId]) -> Freeze {
   }
 
   claim @ages == old @ages and @is_checked == old @is_checked
+  claim @has_frozen_just(pages, old self)
 
   // No open session can tell that it happened.
   claim identical(@sessions, old @sessions)

@@ -17,6 +17,16 @@ pub fn freezable_pages(engine: Engine) -> List<PageId> {
 // The freezable pages on which this transaction created or deleted a version. Its stamps mark them,
 // since nothing takes a stamp off while its transaction is running.
 pub fn pages_written_by(writer: Stamp, engine: Engine) -> List<PageId> {
+  claim every table_number, table in engine.tables {
+    every number, page in table.pages {
+      if result.has(PageId { table: table_number, page: number }) {
+        page.has_stamp(writer)
+      } else {
+        not page.has_stamp(writer) or not engine.sessions.is_empty()
+      }
+    }
+  }
+
   freezable_pages(engine).filter(id => engine.tables[id.table].pages[id.page].has_stamp(writer))
 }
 

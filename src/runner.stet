@@ -172,6 +172,36 @@ fn Runner.take_step(edit self, session: Str, step: Step) -> Text {
 // Commits, and then freezes the pages that the transaction wrote on. No session that's still open
 // sees this commit, so if there is one, the horizon keeps the new rows from being frozen.
 fn Runner.commit_frozen(edit self, session: Str) -> Text {
+  // It commits exactly what `commit` would.
+  claim if succeeds {
+    (old @database.engine).after_commit(session) returns plain
+      and @database.engine.has_same_commits(plain)
+  }
+
+  claim (fails Refusal) == not (old @database.engine).sessions.has(session)
+
+  // A page that the transaction didn't write on stays as it was. The others are left with no
+  // stamps, unless another session is open.
+  claim if succeeds {
+    every at, table in (old @database.engine).tables {
+      every page_number, page in table.pages {
+        if (old @database.engine).sessions[session].number is some(own) and page.has_stamp(own) {
+          @database.engine.tables[at].pages[page_number].oldest is none
+            or not @database.engine.sessions.is_empty()
+        } else {
+          @database.engine.tables[at].pages[page_number] == page
+        }
+      }
+    }
+  }
+
+  // No other session can tell.
+  claim if succeeds {
+    every name, _ in @database.engine.sessions {
+      @database.engine.looks_the_same_to(name, old @database.engine)
+    }
+  }
+
   number = @database.engine.finish(session, true)
   reply = ending("committed", number)
   stamp = number else return reply
