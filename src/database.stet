@@ -194,6 +194,10 @@ pub fn Database.freeze(edit self, pages: [PageId]) -> Freeze {
   claim if succeeds { @engine.has_same_commits(old @engine) }
   claim if succeeds { @engine.has_frozen_just(pages, old @engine) }
   claim if succeeds {
+    @engine.is_counted_by(result, old @engine) and result.pages == pages.size
+  }
+
+  claim if succeeds {
     every name, _ in @engine.sessions { @engine.looks_the_same_to(name, old @engine) }
   }
 

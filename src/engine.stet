@@ -4,10 +4,10 @@
 import ./ages { Ages }
 import ./ledger { Ledger }
 import ./ring { Ring, Stamp }
-import ./tables { PageRows, Place, Table }
+import ./tables { PageRows, Place, Table, count_since }
 import ./transaction { Transaction }
 import ./version {
-  Version, committed_row, freezing_is_unseen, is_frozen_form, seen_row, trimming_is_unseen,
+  Fate, Version, committed_row, freezing_is_unseen, is_frozen_form, seen_row, trimming_is_unseen,
   trimming_keeps_commits,
 }
 
@@ -570,6 +570,24 @@ pub spec fn Engine.has_frozen_just(self, pages: [PageId], was: Engine) -> Bool {
   }
 }
 
+// Whether `done` counts the versions and the outcomes that have changed since `was`.
+pub spec fn Engine.is_counted_by(self, done: Freeze, was: Engine) -> Bool {
+  done.frozen == count_in_first(was.tables.size, @tables, was.tables, :frozen)
+    and done.removed == count_in_first(was.tables.size, @tables, was.tables, :removed)
+    and done.trimmed == was.ledger.committed.size - @ledger.committed.size
+}
+
+// How many of the versions in the first tables of `was` have met this fate.
+spec fn count_in_first(table_count: Int, now: [Table], was: [Table], fate: Fate) -> Int {
+  range_list(0, table_count).sum(at => count_in(at, now, was, fate))
+}
+
+spec fn count_in(number: Int, now: [Table], was: [Table], fate: Fate) -> Int {
+  table = now.get(number) else return 0
+  before = was.get(number) else return 0
+  count_since(table.pages, before.pages, fate)
+}
+
 // Freezes these pages up to the horizon, and then trims the outcomes that nothing needs any more.
 // Any choice of pages is safe. A poor one just frees fewer numbers.
 pub fn Engine.freeze(edit self, pages: [PageId]) -> Freeze {
@@ -586,6 +604,7 @@ pub fn Engine.freeze(edit self, pages: [PageId]) -> Freeze {
 
   claim @ages == old @ages and @is_checked == old @is_checked
   claim @has_frozen_just(pages, old self)
+  claim @is_counted_by(result, old self) and result.pages == pages.size
 
   // No open session can tell that it happened.
   claim identical(@sessions, old @sessions)
@@ -611,6 +630,9 @@ pub fn Engine.freeze(edit self, pages: [PageId]) -> Freeze {
   horizon = @horizon()
   var done = Freeze { pages: pages.size }
   for number, edit table in @tables {
+    invariant done.frozen == count_in_first(number, @tables, old @tables, :frozen)
+    invariant done.removed == count_in_first(number, @tables, old @tables, :removed)
+
     sweep =
       table.freeze(pages.filter(id => id.table == number).map(id => id.page), horizon, @ledger)
     done.frozen += sweep.frozen

@@ -4,7 +4,7 @@
 // without the others.
 import ./ledger { Ledger }
 import ./ring { Ring, Stamp }
-import ./version { Version, is_frozen_form }
+import ./version { Fate, Version, has_met, is_frozen_form }
 
 pub type Page {
   pub readonly slots: List<Version?> = [],  // The list grows as slots are first used.
@@ -105,6 +105,15 @@ pub spec fn Page.is_clear_before(self, first_kept: Stamp, ledger: Ledger) -> Boo
   if @oldest is some(stamp) { ledger.is_in_order(first_kept, stamp) }
 }
 
+// How many of the versions on `was` have met this fate.
+pub spec fn Page.count_since(self, was: Page, fate: Fate) -> Int {
+  count_before(was.slots.size, fate, @slots, was.slots)
+}
+
+spec fn count_before(end: Int, fate: Fate, now: [Version?], was: [Version?]) -> Int {
+  range_list(0, end).count(at => has_met(fate, now.get(at) else none, was.get(at) else none))
+}
+
 // Rids the page of every stamp from before the horizon.
 pub fn Page.freeze(edit self, horizon: Stamp, ledger: Ledger, edit sweep: Sweep) {
   proved require @is_tracked(ledger) and ledger.spans(horizon)
@@ -115,7 +124,15 @@ pub fn Page.freeze(edit self, horizon: Stamp, ledger: Ledger, edit sweep: Sweep)
     if slot is some(version) and @slots[at] is none { sweep.removed.has(version.key) }
   }
 
-  for edit slot in @slots {
+  claim sweep.frozen == old sweep.frozen + @count_since(old self, :frozen)
+  claim sweep.removed.size == old sweep.removed.size + @count_since(old self, :removed)
+  claim (self == old self) == (old self).is_clear_before(horizon, ledger)
+
+  for at, edit slot in @slots {
+    invariant sweep.frozen == old sweep.frozen + count_before(at, :frozen, @slots, old @slots)
+    invariant sweep.removed.size
+      == old sweep.removed.size + count_before(at, :removed, @slots, old @slots)
+
     edit version = slot else continue
     if version.is_dead(horizon, ledger) {
       sweep.removed.push(version.key)

@@ -195,6 +195,14 @@ fn Runner.commit_frozen(edit self, session: Str) -> Text {
     }
   }
 
+  // What it reports is what it did.
+  claim if succeeds {
+    every reports.freeze_summary(reported, ledger) returned _ {
+      @database.engine.is_counted_by(reported, old @database.engine)
+        and ledger == @database.engine.ledger
+    }
+  }
+
   // No other session can tell.
   claim if succeeds {
     every name, _ in @database.engine.sessions {

@@ -4,7 +4,7 @@ import ./ledger { Ledger }
 import ./page { Page, Sweep }
 import ./ring { Stamp }
 import ./transaction { Transaction }
-import ./version { Version, committed_row, seen_row }
+import ./version { Fate, Version, committed_row, seen_row }
 
 pub type PageRows = Int where it >= 1
 
@@ -228,6 +228,36 @@ pub spec fn Table.is_frozen_form_of(self, was: Table, horizon: Stamp, ledger: Le
     and every at in 0..@pages.size { @pages[at].is_frozen_form_of(was.pages[at], horizon, ledger) }
 }
 
+// How many of the versions in `was` have met this fate.
+pub spec fn count_since(now: [Page], was: [Page], fate: Fate) -> Int {
+  range_list(0, was.size).sum(at => count_on(at, now, was, fate))
+}
+
+spec fn count_on(number: Int, now: [Page], was: [Page], fate: Fate) -> Int {
+  page = now.get(number) else return 0
+  before = was.get(number) else return 0
+  page.count_since(before, fate)
+}
+
+// A page that changes for the first time adds its own count to the table's.
+proof fn counts_add_up(number: Int, now: [Page], last: [Page], was: [Page], fate: Fate) {
+  require 0 <= number < was.size, now.size == was.size, last.size == was.size
+  require last[number] == was[number]
+  require every at in 0..was.size { at == number or now[at] == last[at] }
+
+  claim count_since(now, was, fate)
+    == count_since(last, was, fate) + now[number].count_since(last[number], fate)
+
+  prove count_on(number, last, was, fate) == 0
+
+  sum_differs_at(
+    range_list(0, was.size),
+    number,
+    at => count_on(at, now, was, fate),
+    at => count_on(at, last, was, fate),
+  )
+}
+
 // Freezes the pages with these numbers.
 pub fn Table.freeze(edit self, numbers: [Int], horizon: Stamp, ledger: Ledger) -> Sweep {
   proved require @is_tracked(ledger) and ledger.spans(horizon)
@@ -237,15 +267,39 @@ pub fn Table.freeze(edit self, numbers: [Int], horizon: Stamp, ledger: Ledger) -
     if numbers.has(at) { page.is_clear_before(horizon, ledger) } else { page == (old @pages)[at] }
   }
 
+  claim result.frozen == count_since(@pages, old @pages, :frozen)
+  claim result.removed.size == count_since(@pages, old @pages, :removed)
+
   var sweep = Sweep {}
   for number in numbers {
+    invariant @pages.size == old @pages.size and every at, page in @pages {
+      page == (old @pages)[at] or page.is_clear_before(horizon, ledger)
+    }
+
+    invariant sweep.frozen == count_since(@pages, old @pages, :frozen)
+    invariant sweep.removed.size == count_since(@pages, old @pages, :removed)
     invariant every key, places in @index {
       every place in places {
         is_indexed(key, place, @pages) or (is_emptied(place, @pages) and sweep.removed.has(key))
       }
     }
 
+    spec last = @pages
+    spec swept = sweep
     @pages[number].freeze(horizon, ledger, edit sweep)
+    prove every fate: Fate { last[number].count_since(last[number], fate) == 0 }
+    prove if last[number] != (old @pages)[number] {
+      @pages == last and sweep.frozen == swept.frozen and sweep.removed.size == swept.removed.size
+    }
+
+    prove if last[number] == (old @pages)[number] {
+      sweep.frozen == count_since(@pages, old @pages, :frozen)
+        and sweep.removed.size == count_since(@pages, old @pages, :removed)
+    } by {
+      counts_add_up(number, @pages, last, old @pages, :frozen)
+      counts_add_up(number, @pages, last, old @pages, :removed)
+    }
+
     _ = @unsaved_pages.add(number)
     if @pages[number].free_slot(@page_rows) is not none { _ = @pages_with_room.add(number) }
   }

@@ -132,6 +132,17 @@ spec fn is_settled(stamp: Stamp, committed: Bool, horizon: Stamp, ledger: Ledger
     and ledger.is_committed(stamp) == committed
 }
 
+// The two things that a freeze counts of a version.
+pub type Fate = frozen | removed
+
+pub spec fn has_met(fate: Fate, now: Version?, was: Version?) -> Bool {
+  before = was else return false
+  match fate {
+    :frozen => before.creator is not :frozen and now is some(after) and after.creator is :frozen
+    :removed => now is none
+  }
+}
+
 // Engine.freeze's claims rest on these three facts about a single slot.
 
 pub proof fn freezing_is_unseen(
