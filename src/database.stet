@@ -193,6 +193,10 @@ pub fn Database.freeze(edit self, pages: [PageId]) -> Freeze {
   claim identical(@engine.sessions, old @engine.sessions)
   claim if succeeds { @engine.has_same_commits(old @engine) }
   claim if succeeds { @engine.has_frozen_just(pages, old @engine) }
+  claim if succeeds and (old @engine).is_worth_freezing(pages) {
+    @engine.differs_in_just(pages, old @engine)
+  }
+
   claim if succeeds {
     @engine.is_counted_by(result, old @engine) and result.pages == pages.size
   }

@@ -10,6 +10,7 @@ import ./version {
   Fate, Version, committed_row, freezing_is_unseen, is_frozen_form, seen_row, trimming_is_unseen,
   trimming_keeps_commits,
 }
+import ./page { Page }
 
 pub type Refusal =
   | no_such_table
@@ -97,6 +98,8 @@ pub type Engine {
 pub spec fn Engine.has_none_due(self) -> Bool {
   every _, transaction in @sessions { not @ages.is_due(transaction, @ledger) }
 }
+
+spec fn Engine.page(self, id: PageId) -> Page? { (try @tables.get(id.table)).pages.get(id.page) }
 
 data SlotId { table: Int, place: Place }
 
@@ -570,6 +573,24 @@ pub spec fn Engine.has_frozen_just(self, pages: [PageId], was: Engine) -> Bool {
   }
 }
 
+// Whether these are all different pages, and each has a stamp from before `cutoff`.
+pub spec fn Engine.has_each_before(self, cutoff: Stamp, pages: [PageId]) -> Bool {
+  pages.all_distinct(id => id) and every id in pages { @has_page_before(cutoff, id) }
+}
+
+pub spec fn Engine.has_page_before(self, cutoff: Stamp, id: PageId) -> Bool {
+  @page(id) is some(page) and not page.is_clear_before(cutoff, @ledger)
+}
+
+pub spec fn Engine.is_worth_freezing(self, pages: [PageId]) -> Bool {
+  any cutoff: Stamp { @is_safe_horizon(cutoff) and @has_each_before(cutoff, pages) }
+}
+
+// Whether this lists each page that differs from `was` once, and no other.
+pub spec fn Engine.differs_in_just(self, pages: [PageId], was: Engine) -> Bool {
+  pages.all_distinct(id => id) and every id: PageId { pages.has(id) == (@page(id) != was.page(id)) }
+}
+
 // Whether `done` counts the versions and the outcomes that have changed since `was`.
 pub spec fn Engine.is_counted_by(self, done: Freeze, was: Engine) -> Bool {
   done.frozen == count_in_first(was.tables.size, @tables, was.tables, :frozen)
@@ -605,6 +626,7 @@ pub fn Engine.freeze(edit self, pages: [PageId]) -> Freeze {
   claim @ages == old @ages and @is_checked == old @is_checked
   claim @has_frozen_just(pages, old self)
   claim @is_counted_by(result, old self) and result.pages == pages.size
+  claim if (old self).is_worth_freezing(pages) { @differs_in_just(pages, old self) }
 
   // No open session can tell that it happened.
   claim identical(@sessions, old @sessions)

@@ -10,6 +10,7 @@ import ./ring { Stamp }
 // Every page that freezing can do something for, the one with the oldest stamp first.
 pub fn freezable_pages(engine: Engine) -> List<PageId> {
   claim engine.is_freed_by(engine.horizon(), result)
+  claim engine.has_each_before(engine.horizon(), result)
 
   pages_before(engine.horizon(), engine)
 }
@@ -17,6 +18,7 @@ pub fn freezable_pages(engine: Engine) -> List<PageId> {
 // The freezable pages on which this transaction created or deleted a version. Its stamps mark them,
 // since nothing takes a stamp off while its transaction is running.
 pub fn pages_written_by(writer: Stamp, engine: Engine) -> List<PageId> {
+  claim engine.is_worth_freezing(result)
   claim every table_number, table in engine.tables {
     every number, page in table.pages {
       if result.has(PageId { table: table_number, page: number }) {
@@ -58,10 +60,23 @@ pub fn due_pages(engine: Engine) -> List<PageId>? {
 fn pages_before(cutoff: Stamp, engine: Engine) -> List<PageId> {
   proved require engine.ledger.spans(cutoff)
   claim engine.has_only_these_before(cutoff, result)
+  claim engine.has_each_before(cutoff, result)
 
   var chosen = List<(Int, PageId)>()
   for table_number, table in engine.tables {
+    invariant chosen.all_distinct(entry => entry.1)
+    invariant every entry in chosen {
+      engine.has_page_before(cutoff, entry.1) and entry.1.table < table_number
+    }
+
     for number, page in table.pages {
+      invariant chosen.all_distinct(entry => entry.1)
+      invariant every entry in chosen {
+        engine.has_page_before(cutoff, entry.1)
+          and (entry.1.table < table_number
+            or (entry.1.table == table_number and entry.1.page < number))
+      }
+
       invariant every at in 0..table_number {
         covers(chosen, at, engine.tables[at].pages, cutoff, engine.ledger)
       }

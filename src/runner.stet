@@ -203,6 +203,16 @@ fn Runner.commit_frozen(edit self, session: Str) -> Text {
     }
   }
 
+  claim before reports.freeze_summary(reported, _) {
+    last Database.freeze returned counts and reported == counts
+  }
+
+  claim if succeeds {
+    every Database.freeze(_, pages) returned counts {
+      counts.pages == pages.size and @database.engine.differs_in_just(pages, old @database.engine)
+    }
+  }
+
   // No other session can tell.
   claim if succeeds {
     every name, _ in @database.engine.sessions {
