@@ -53,7 +53,11 @@ pub fn Page.restore(take slots: List<Version?>, ledger: Ledger) -> Page {
 
 // Whether this transaction created or deleted a version that's on the page.
 pub fn Page.has_stamp(self, stamp: Stamp) -> Bool {
-  @slots.any(slot => slot is some(version) and version.has_stamp(stamp))
+  claim result == is_on(@slots, stamp)
+
+  @slots.any(slot => {
+    slot is some(version) and (version.creator == :stamped(stamp) or version.deleter == stamp)
+  })
 }
 
 // The first slot that's free, if the page has `slot_count` of them.

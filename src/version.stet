@@ -20,7 +20,7 @@ pub spec fn Version.is_no_older_than(self, oldest: Stamp?, ledger: Ledger) -> Bo
     and (if @deleter is some(stamp) { oldest is some(first) and ledger.is_in_order(first, stamp) })
 }
 
-pub fn Version.has_stamp(self, stamp: Stamp) -> Bool {
+pub spec fn Version.has_stamp(self, stamp: Stamp) -> Bool {
   (@creator is :stamped(creator) and creator == stamp) or @deleter == stamp
 }
 
