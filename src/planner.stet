@@ -64,11 +64,6 @@ fn pages_before(cutoff: Stamp, engine: Engine) -> List<PageId> {
 
   var chosen = List<(Int, PageId)>()
   for table_number, table in engine.tables {
-    invariant chosen.all_distinct(entry => entry.1)
-    invariant every entry in chosen {
-      engine.has_page_before(cutoff, entry.1) and entry.1.table < table_number
-    }
-
     for number, page in table.pages {
       invariant chosen.all_distinct(entry => entry.1)
       invariant every entry in chosen {

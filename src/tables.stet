@@ -248,8 +248,6 @@ proof fn counts_add_up(number: Int, now: [Page], last: [Page], was: [Page], fate
   claim count_since(now, was, fate)
     == count_since(last, was, fate) + now[number].count_since(last[number], fate)
 
-  prove count_on(number, last, was, fate) == 0
-
   sum_differs_at(
     range_list(0, was.size),
     number,
