@@ -49,6 +49,7 @@ line or script, and 3 if the database or the output failed.
 | `put TABLE KEY VALUE`, `delete TABLE KEY` | Writes a row. The value is the rest of the line |
 | `get TABLE KEY`, `scan TABLE` | Reads a row, or all of them in order |
 | `NAME: begin`, `NAME: commit`, `NAME: rollback` | Starts or ends a session's transaction |
+| `NAME: commit frozen` | Commits, freezes the pages that the transaction wrote on, and trims the outcomes |
 | `NAME: begin protected` | Starts a session that only reads, and that the limit never ends |
 | `NAME: put …`, and the same with `delete`, `get` and `scan` | Works in that session. With no name, each is a transaction of its own |
 | `end NAME` | Rolls that session back by force. Its later statements are refused, up to its `commit` or `rollback` |
@@ -63,6 +64,19 @@ A line that starts with `#` is a comment. *Headroom* is how many more writers ca
 a freeze, and a stamp's *age* is how many numbers have been given out from it on. A session's age is
 that of the oldest number that was running when it began and hasn't been rolled back since, or else of
 the number that was next.
+
+## Freezing a load as it commits
+After a large load, some later write has to wait while all of it is frozen. To have the load pay for
+that instead, end it with `commit frozen`:
+
+    > load: commit frozen
+    load: committed as 3; froze 2 pages: 5 frozen, 1 removed, 1 outcome trimmed, headroom 7
+
+That freezes each page on which the transaction created or deleted a version, earlier rows included,
+and no other page. If it wrote nothing, nothing is frozen or trimmed.
+
+**Finish the other sessions first.** One that's still open mustn't see the load, so the load's own rows
+are then left to a later freeze. The commit goes through, and the reply counts only what was done.
 
 ## Sessions that stay open too long
 One forgotten session can stop every writer. To prevent that, set a limit, and run backups in
@@ -95,6 +109,8 @@ only the pages that changed.
   1 GB, and each session that begins then takes 64 KB more. Rolling a writer back goes through
   every open session, so undoing all of those, the oldest first, takes about ten seconds.
 - While an age is set, giving out a number or finishing a writer goes through every open session too.
+- `commit frozen` finds its pages by looking through those that can be frozen, which takes about 5 ms
+  for a million unfrozen rows.
 - A write may go through every slot of its page, so keep `--page-rows` to a few thousand.
 - Reading a key goes through the versions that are newer than the session's snapshot or were rolled
   back, which is at most one for each number in use.
@@ -143,6 +159,14 @@ so they don't rule out a panic. A *row* below is one version of a key, in one sl
   numbers only while one of the script's open sessions needs the oldest outcome that's kept.
 - The list of blockers has exactly the open sessions that need the oldest number of any, unless that's
   the next number. It's empty only if no session holds freezing back.
+
+**`commit frozen`**
+- It leaves the same rows committed as `commit` would, and every other session sees what it saw.
+- It changes no page that's without its transaction's stamp. If no other session is open, each page
+  that had that stamp is left with no stamps at all.
+- The counts that it reports are exactly the pages that it changed, the versions that it froze and
+  removed, and the outcomes that it trimmed. Putting them into words is only tested, as is how far
+  it trims.
 
 **Saving and loading**
 - A page that's new or has changed stays marked as unsaved until the marks are cleared.
