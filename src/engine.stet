@@ -3,6 +3,7 @@
 // A call that's refused changes nothing.
 import ./ages { Ages }
 import ./ledger { Ledger }
+import ./page { Page }
 import ./ring { Ring, Stamp }
 import ./tables { PageRows, Place, Table, count_since }
 import ./transaction { Transaction }
@@ -10,7 +11,6 @@ import ./version {
   Fate, Version, committed_row, freezing_is_unseen, is_frozen_form, seen_row, trimming_is_unseen,
   trimming_keeps_commits,
 }
-import ./page { Page }
 
 pub type Refusal =
   | no_such_table
@@ -582,6 +582,7 @@ pub spec fn Engine.has_page_before(self, cutoff: Stamp, id: PageId) -> Bool {
   @page(id) is some(page) and not page.is_clear_before(cutoff, @ledger)
 }
 
+// Whether a freeze would find something to do on each of these pages.
 pub spec fn Engine.is_worth_freezing(self, pages: [PageId]) -> Bool {
   any cutoff: Stamp { @is_safe_horizon(cutoff) and @has_each_before(cutoff, pages) }
 }
