@@ -116,16 +116,19 @@ only the pages that changed.
   back, which is at most one for each number in use.
 
 ## What's proved
-The proofs are about the database in memory and the order of its saves. They cover calls that return,
-so they don't rule out a panic. A *row* below is one version of a key, in one slot of a page.
+The proofs are about the *engine*, which is the database in memory, and about the order of its saves.
+**That rows survive a kill or a power cut is only tested,** and so is most of the way from a script's
+line to the engine, and back to its reply. The proofs don't rule out a panic, and say nothing of speed.
+
+A *row* below is one version of a key, in one slot of a page. A *stamp* is the number of the
+transaction that created or deleted it, and that number's *outcome* is whether it committed.
 
 **Numbers**
-- Every stamp on a page, and the bounds of every open snapshot, are among the numbers whose outcomes
-  are kept, or the next one. That holds after every call of the engine, and after loading. Those
-  numbers compare in the order they were given out, wherever the counter stands.
+- An outcome is kept for as long as a page or an open session needs it. The numbers whose outcomes
+  are kept compare in the order they were given out, wherever the counter stands.
 - The oldest stamp that's tracked for a page is on that page, and none there is older.
-- A new writer is refused a number exactly when one more would stretch them to half the counter. No
-  two open sessions have the same number.
+- A new writer is refused a number exactly when that would put half of the counter in use. No two
+  open sessions have the same number.
 
 **Sessions**
 - A new session sees exactly the committed rows. It goes on seeing the same ones, apart from its own
@@ -133,9 +136,10 @@ so they don't rule out a panic. A *row* below is one version of a key, in one sl
 - Only a commit changes which rows are committed. It adds those that its session created, takes away
   those that it deleted, and leaves the rest.
 - A write touches only its own key in its own table, and the writer then sees the value that it put.
-  If the engine refuses a write, that changes nothing.
+  A refused write stores nothing. It also rolls back its whole transaction, which is only tested.
 - A scan gives all the rows that its session sees, and no others. A value that `get` gives is one that
-  its session sees under that key. The engine refuses neither if the session and the table exist.
+  its session sees under that key, but that `no row` is right is only tested. The engine refuses
+  neither if the session is open and the table exists.
 
 **Ages and endings**
 - A session needs outcomes from the oldest number that was running when it began and hasn't been
@@ -143,27 +147,27 @@ so they don't rule out a panic. A *row* below is one version of a key, in one sl
 - With a limit set and automatic freezing on, a writer runs out of numbers only while a protected
   session needs the oldest outcome that's kept. After each statement, only protected sessions are
   open at or past the limit.
-- A statement ends a session only if it names that session, or if the session has reached the limit
-  and isn't protected.
+- A session ends only by one of its own statements, by `end`, or by reaching the limit while it isn't
+  protected. The end of the script is the one exception.
 - Ending a session changes neither which rows are committed nor which another session sees. It's
-  marked as rolled back, and none of its statements is carried out while it's marked. How long the
-  mark stays is only tested.
+  marked as rolled back, and none of its statements is carried out while it's marked. That the mark
+  stays until its `commit` or `rollback` is only tested.
 - The engine refuses every write of a protected session, and never gives it a number.
 
 **Freezing**
 - A row is frozen only if it was committed and every open snapshot sees its creation.
 - Freezing and trimming change neither which rows are committed nor which an open session sees,
-  whatever pages are chosen. The committed ones are also the same if only some pages are frozen and
-  nothing is trimmed, which is what a kill leaves.
+  whatever pages are chosen. The committed rows are also the same if a freeze stops partway, before
+  it trims.
 - A freeze that's due frees at least one number. With automatic freezing on, a writer runs out of
   numbers only while one of the script's open sessions needs the oldest outcome that's kept.
-- The list of blockers has exactly the open sessions that need the oldest number of any, unless that's
-  the next number. It's empty only if no session holds freezing back.
+- The blockers are exactly the open sessions with the greatest age, unless that's 0. There are none
+  only if no session holds freezing back.
 
 **`commit frozen`**
 - It leaves the same rows committed as `commit` would, and every other session sees what it saw.
-- It changes no page that's without its transaction's stamp. If no other session is open, each page
-  that had that stamp is left with no stamps at all.
+- It changes only pages that its transaction wrote on. If no other session is open, it leaves all of
+  those wholly frozen.
 - The counts that it reports are exactly the pages that it changed, the versions that it froze and
   removed, and the outcomes that it trimmed. Putting them into words is only tested, as is how far
   it trims.
@@ -194,4 +198,5 @@ When a database is opened, it's checked that each file's checksum is right, that
 outcomes, that the ages fit the counter, and that no key has two committed rows. That can't catch every
 mix of files from different backups, and a copy that's made during a run is such a mix. So copy the
 folder as a whole, while no run has it open. On Linux, `flock data cp -r data backup` waits for that,
-and keeps runs out.
+and keeps runs out. Use a new name each time: if `backup` exists, the copy goes inside it, and `backup`
+still opens with the old rows.
