@@ -1,5 +1,80 @@
 # Reviews
 
+## 2027-01-07, of 01f79f2
+A second look, where the review below didn't go. I found two bugs about time, and one in README.md's
+advice. I found no way for the program to lose a row or give a wrong answer. Bug 1 of the review of
+1880a8a is still open.
+
+### Bugs
+**1. Forty sessions that take turns writing need minutes, where 24 need seconds.**
+
+    pool() { echo 'create t'; seq 100000 | awk -v n=$1 '{ s = "s" $1 % n ": "
+      if ($1 > n) print s "commit"; print s "begin\n" s "put t key" $1 " v" }'; }
+    pool 24 > few; pool 40 > many
+    tmp/main init a; time tmp/main run a few > /dev/null
+    tmp/main init b; time tmp/main run b many > /dev/null
+
+- Right answer: both take seconds. Each is 100,000 transactions of one row, at the default settings.
+  No session is forgotten, nothing conflicts or is refused, and the rows take only 1,563 pages.
+- What it did: 24 sessions took 11 s and wrote 0.1 GB, and 32 took 92 s. Forty took **192 s and wrote
+  1.7 GB**, though the same script takes 3 s at `--bits 10`, and leaves the same rows.
+- Readers do it too. With a new one beginning before each of 20,000 `put`s, the run took 1.3 s if each
+  stayed for 10 writes, and 37 s if each stayed for 70.
+
+**2. README.md's backup command makes no backup if the database is reached through a link.**
+
+    tmp/main init disk/real; ln -s disk/real data
+    printf 'create t\nput t a 1\n' | tmp/main run data
+    flock data cp -r data backup
+    echo 'delete t a' | tmp/main run data
+    echo 'get t a' | tmp/main run backup
+
+- Right answer: `a = 1`, since the backup was made before the `delete`.
+- What it did: `no row a`, with no warning. `backup` is just another link to the live database, so it
+  looks right whenever it's checked, and is lost with it. Only the advice is at fault.
+
+**3. Idle sessions make every `put` slow, once a quarter of the counter is in use.**
+
+    load() { echo 'create t'; seq 50000 | sed 's/.*/r&: begin/'; echo "burn $1"; echo 'w: begin'
+      seq 1000000 | sed 's/.*/w: put t key& value&/'; echo 'w: commit'; }
+    load 0 > fresh; load 64 > later
+    tmp/main init c; time tmp/main run c fresh > /dev/null
+    tmp/main init d; time tmp/main run d later > /dev/null
+
+- Right answer: both take seconds. The load needs one number, and 63 are left. The owner chose to have
+  no cap on sessions, and none of the costs in README.md applies, since no age is set and the other
+  sessions only read.
+- What it did: `fresh` took 3 s, and `later` took **227 s**. It takes many sessions to matter: with
+  10,000 it took 35 s, and with 1,000 it took 6 s.
+
+### Known gaps, for the owner to decide
+- **Refreshing a table makes it up to 64 times as large, for good.** NOTES.md says when freezing runs
+  and that a table never loses pages, but not what the two cost together. I put the same 100,000 keys
+  in each of 64 transactions, at the default settings. The files went from 6 MB to 387 MB, and the run
+  from 25 MB of memory to 784 MB. After a `freeze`, the files were no smaller, and one `get` still
+  took 372 MB. README.md gives 250 MB for ten times as many rows. Ending each transaction with
+  `commit frozen` kept it to 13 MB of files and 44 MB of memory.
+- **A large value makes writes to its neighbours costly.** After one `put` of 20 MB, 10,000 `put`s of
+  another, tiny row in that table wrote 6.4 GB in 9 s.
+- **Spaces at either end of a value are dropped,** though README.md calls it the rest of the line.
+
+### What I tried, and found right
+- 10,655 power cuts, rebuilt from traces of the built program's writes, syncs and renames, with a
+  random part of the unsynced renames kept. They fell among commits, `commit frozen`, partial freezes
+  and ended sessions, and some followed an earlier cut. No reported commit was lost or half kept, even
+  after the counter then wrapped. These were small saves: a large one syncs the whole file system
+  instead, and I didn't cut that.
+- 609 failed system calls, one to a run: syncs, writes, renames, closes, opens, reads and the lock.
+  Every database then opened with whole transactions, including all that had been reported.
+- Databases made by the builds of 37d0a4e, 592928e and c8fc320, each with a session rolled back, open
+  in this one. Once it has written the catalog, the first two report it as damaged, as README.md says,
+  and their `init` refuses the folder. The third still reads it.
+- A terminal, streams that don't block, and SIGINT, SIGTERM and SIGHUP during a `burn`.
+- Folder names with a newline, an escape or bytes that aren't UTF-8, a path of 4,000 bytes, and `init`
+  in a folder whose `pages` holds someone's own files.
+- At a million rows: 15,625 of `freeze 1` (8 s), a load over 10,000 tables (14 s), and a transaction
+  for each row (45 s).
+
 ## 2027-01-07, of 1880a8a
 I found one bug in the program, which is about time, and one in README.md's advice. I found no way for
 wrapping, freezing or a kill to lose a row or give a wrong answer.
