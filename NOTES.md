@@ -25,6 +25,8 @@
 10. `commit frozen` commits exactly what `commit` would.
 11. `commit frozen` freezes no page that its transaction didn't write on.
 12. The counts in the reply to `commit frozen` say what was really done.
+13. A backup that's made as README.md says keeps the rows of that moment, whatever later happens to
+    the database.
 
 ## Other rules that a user would notice
 - A snapshot is taken at `begin`. A transaction gets its number at its first write, so readers use

@@ -100,6 +100,15 @@ whose age comes from a writer that's still open isn't warned, since that writer 
 A database from before these settings opens with both off. Once this version has written its catalog,
 an older one reports that file as damaged.
 
+## Backing up
+Copy the folder as a whole, while no run has it open. On Linux, for a database in `data`:
+
+`mkdir -m 700 backup && flock data cp -r data/. backup && sync -f backup`
+
+That waits for any run, keeps others out, and makes a separate copy that only you can read. Keep the
+`/.`, or if `data` is a symbolic link, you'd copy just the link. Use a new name each time, since the
+command refuses one that's taken. If it fails or is stopped, what it leaves isn't a backup.
+
 ## How it works
 Start with src/ring.stet for the numbers, src/engine.stet for freezing, and src/database.stet for the
 files. A run holds the whole database in memory, about 250 MB for a million short rows, and rewrites
@@ -190,13 +199,11 @@ transaction that created or deleted it, and that number's *outcome* is whether i
   their reply. The model covers the first two, and simulated failures the last.
 - How early freezing is due, which pages it leaves alone or takes first, and that slots are used again.
 - How many versions a read goes through, and that `init` keeps what's left of a database.
+- That the backup command makes a separate copy. test/backup.sh runs it as it's written here.
 - That each statement makes the right calls of the engine, what a session may do after a refusal, the
   rest of the reports, and the script's syntax.
 
 ## What's checked at run time
 When a database is opened, it's checked that each file's checksum is right, that every stamp fits the
 outcomes, that the ages fit the counter, and that no key has two committed rows. That can't catch every
-mix of files from different backups, and a copy that's made during a run is such a mix. So copy the
-folder as a whole, while no run has it open. On Linux, `flock data cp -r data backup` waits for that,
-and keeps runs out. Use a new name each time: if `backup` exists, the copy goes inside it, and `backup`
-still opens with the old rows.
+mix of files from different backups, and a copy that's made during a run is such a mix.
