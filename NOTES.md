@@ -1,10 +1,7 @@
 # Notes
 
 ## Open questions
-- **What should `commit frozen` do while another session is open?** It's meant to leave its pages
-  wholly frozen, but that session's snapshot doesn't see the commit, so rule 4 forbids it. The rule
-  wins. It commits, and freezes its pages only as far as `freeze` could, which leaves its own rows
-  to a later freeze. The reply counts just what was done, and may say `froze 0 pages`.
+None.
 
 ## Rules that must always hold
 1. A committed row never disappears because the counter wrapped, and a deleted or rolled back one
@@ -44,6 +41,9 @@
   table. With no other session open, it leaves them wholly frozen, earlier rows included. It then
   trims as `freeze` does, even if it froze no page. It needs no headroom, and `--manual-freeze` makes
   no difference.
+- While another session is open, rule 4 wins: `commit frozen` commits, and freezes its pages only as
+  far as `freeze` could, which leaves its own rows to a later freeze. The reply counts just that, and
+  may say `froze 0 pages`.
 - If its transaction wrote nothing, was refused or ended, or isn't open, `commit frozen` does just
   what `commit` does, and neither freezes nor trims.
 - A freeze's reply counts each page that it changed, even if newer stamps are left on it. A version
