@@ -47,6 +47,15 @@ pub fn due_pages(engine: Engine) -> List<PageId>? {
 
   claim if result is none { engine.ledger.headroom() > 0 or engine.is_blocked() }
 
+  // While writers can go on without it, a freeze is worth its saves: it frees about an eighth of
+  // the ring, or more.
+  claim if result is some(pages) and engine.ledger.headroom() > 0 {
+    any cutoff: Stamp {
+      engine.ledger.position(cutoff) >= engine.ledger.ring.size() / 8 - 1
+        and engine.is_freed_by(cutoff, pages)
+    }
+  }
+
   ledger = engine.ledger
   in_use = ledger.committed.size
   if in_use < ledger.ring.size() / 4 { return none }

@@ -94,3 +94,31 @@ test "the sessions with the oldest snapshot are the blockers" {
   expect blockers(engine) == ["cat"]
   expect due_pages(engine) is some(pages) and pages == [id(0, 0)]
 }
+
+// Each session begins, sees `stay` numbers given out, and commits. Every length is tried that
+// leaves a writer any headroom.
+test "however long sessions overlap, a freeze lasts a tenth of the counter, or all the headroom" {
+  set_time_limit(120s)
+  run_as_written()
+  var engine = two_tables(each(6, 8))
+  ring = engine.ledger.ring
+  sessions_write = each(true, false)
+  stay = each(1..=(if sessions_write { ring.half / 2 } else { ring.capacity() }))
+
+  var quiet_until = 0
+  for turn in 0..2 * ring.size() {
+    if turn >= stay { _ = engine.finish("s{turn - stay}", true) }
+    engine.begin("s{turn}")
+    if due_pages(engine) is some(pages) {
+      expect turn >= quiet_until
+      _ = engine.freeze(pages)
+      quiet_until = turn + min(ring.size() / 10, engine.ledger.headroom())
+    }
+
+    if sessions_write {
+      _ = engine.write("s{turn}", "t", "{turn}", "1")
+    } else {
+      commit_row(edit engine, "t", "{turn}")
+    }
+  }
+}
