@@ -37,6 +37,8 @@ None.
 - Automatic freezing runs before a write, once a quarter of the counter is in use. It prints nothing,
   and skips pages whose stamps are all within the last eighth. A `put` or `delete` that's refused
   still starts a freeze that's due, also in a protected session.
+- Automatic freezing is put off while a session keeps it from freeing a quarter of the largest
+  headroom, rounded down: 31 numbers at 8 bits, and 1 at 4. With no headroom left, one is enough.
 - `commit frozen` takes the pages on which its transaction created or deleted a version, in every
   table. With no other session open, it leaves them wholly frozen, earlier rows included. It then
   trims as `freeze` does, even if it froze no page. It needs no headroom, and `--manual-freeze` makes

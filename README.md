@@ -100,6 +100,15 @@ whose age comes from a writer that's still open isn't warned, since that writer 
 A database from before these settings opens with both off. Once this version has written its catalog,
 an older one reports that file as damaged.
 
+## Sessions that overlap
+While a session holds automatic freezing back, it's put off until it can free a quarter of the largest
+headroom, or until no headroom is left.
+
+**Sessions that leave almost no headroom make writes slow,** since each freeze then frees only a few
+numbers. At 8 bits, 60 writers that take turns need about four times as long as 24, and 63 over ten
+times. If `status` keeps showing less than an eighth of the headroom "after a freeze", choose a wider
+counter with `init --bits`.
+
 ## Backing up
 Copy the folder as a whole, while no run has it open. On Linux, for a database in `data`:
 
@@ -168,8 +177,9 @@ transaction that created or deleted it, and that number's *outcome* is whether i
 - Freezing and trimming change neither which rows are committed nor which an open session sees,
   whatever pages are chosen. The committed rows are also the same if a freeze stops partway, before
   it trims.
-- A freeze that's due frees at least one number. With automatic freezing on, a writer runs out of
-  numbers only while one of the script's open sessions needs the oldest outcome that's kept.
+- A freeze that's due frees at least one number, and while there's headroom, at least one less than
+  an eighth of the counter. With automatic freezing on, a writer runs out of numbers only while one
+  of the script's open sessions needs the oldest outcome that's kept.
 - The blockers are exactly the open sessions with the greatest age, unless that's 0. There are none
   only if no session holds freezing back.
 

@@ -36,7 +36,8 @@ pub fn pages_written_by(writer: Stamp, engine: Engine) -> List<PageId> {
 // trimming alone will free some numbers.
 //
 // It's time once a quarter of the ring is in use. Pages whose stamps are all within the last eighth
-// are left alone, since they're likely to be written again soon.
+// are left alone, since they're likely to be written again soon. It's put off while a session keeps
+// it from freeing enough.
 pub fn due_pages(engine: Engine) -> List<PageId>? {
   // A freeze that's due frees a number. One is always due before they run out, unless it couldn't.
   claim if result is some(pages) {
@@ -62,8 +63,14 @@ pub fn due_pages(engine: Engine) -> List<PageId>? {
 
   first_young = ledger.ring.advance(ledger.oldest, in_use - ledger.ring.size() / 8)
   cutoff = ledger.ring.older(engine.horizon(), first_young)
-  if cutoff == ledger.oldest { return none }  // An open session is in the way.
+  if ledger.position(cutoff) < least_gain(ledger) { return none }  // A session is in the way.
   pages_before(cutoff, engine)
+}
+
+// The fewest numbers that an automatic freeze has to free. Sessions that overlap let go of them one
+// at a time, and each freeze costs two saves, so it waits for a batch until there's no headroom.
+fn least_gain(ledger: Ledger) -> Int {
+  if ledger.headroom() > 0 { ledger.ring.capacity() / 4 } else { 1 }
 }
 
 fn pages_before(cutoff: Stamp, engine: Engine) -> List<PageId> {
