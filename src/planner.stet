@@ -6,6 +6,7 @@ import ./engine { Engine, PageId }
 import ./ledger { Ledger }
 import ./page { Page }
 import ./ring { Stamp }
+import ./transaction { Transaction }
 
 // Every page that freezing can do something for, the one with the oldest stamp first.
 pub fn freezable_pages(engine: Engine) -> List<PageId> {
@@ -38,7 +39,9 @@ pub fn pages_written_by(writer: Stamp, engine: Engine) -> List<PageId> {
 // It's time once a quarter of the ring is in use. Pages whose stamps are all within the last eighth
 // are left alone, since they're likely to be written again soon. It's put off while a session keeps
 // it from freeing enough.
-pub fn due_pages(engine: Engine) -> List<PageId>? {
+//
+// The caller keeps `holders` from one write to the next, for `is_held_back`.
+pub fn due_pages(engine: Engine, edit holders: List<Text>) -> List<PageId>? {
   // A freeze that's due frees a number. One is always due before they run out, unless it couldn't.
   claim if result is some(pages) {
     any cutoff: Stamp {
@@ -59,12 +62,33 @@ pub fn due_pages(engine: Engine) -> List<PageId>? {
 
   ledger = engine.ledger
   in_use = ledger.committed.size
-  if in_use < ledger.ring.size() / 4 { return none }
+  if in_use < ledger.ring.size() / 4 or is_held_back(engine, edit holders) { return none }
 
   first_young = ledger.ring.advance(ledger.oldest, in_use - ledger.ring.size() / 8)
   cutoff = ledger.ring.older(engine.horizon(), first_young)
-  if ledger.position(cutoff) < least_gain(ledger) { return none }  // A session is in the way.
   pages_before(cutoff, engine)
+}
+
+// Whether an open session holds automatic freezing back. `holders` names those that did at the last
+// search, so that the sessions are searched again only once all of those are out of the way.
+fn is_held_back(engine: Engine, edit holders: List<Text>) -> Bool {
+  // The answer is right whatever `holders` had in it.
+  claim result == any _, open in engine.sessions { holds_back(open, engine.ledger) }
+
+  while holders.last() is some(name) {
+    if engine.sessions.get(name) is some(open) and holds_back(open, engine.ledger) { return true }
+    _ = holders.pop()
+  }
+
+  holders = engine.sessions.filter_map((name, open) => {
+    if holds_back(open, engine.ledger) { some(copy name) } else { none }
+  })
+
+  not holders.is_empty()
+}
+
+fn holds_back(transaction: Transaction, ledger: Ledger) -> Bool {
+  ledger.position(transaction.floor) < least_gain(ledger)
 }
 
 // The fewest numbers that an automatic freeze has to free. Sessions that overlap let go of them one

@@ -13,6 +13,7 @@ const unnamed = ""
 pub unique type Runner {
   database: Database,
   freezes_automatically: Bool,
+  holders: List<Text> = [],  // The sessions that were last found to hold automatic freezing back.
   // Sessions that were rolled back by a refusal or by force, and that the script hasn't finished
   // yet. A script can't react to either, so the rest of such a transaction is refused.
   failed: Set<Text> = Set(),
@@ -311,7 +312,7 @@ fn Runner.freeze_if_due(edit self) {
       or (@database.engine.is_blocked() and identical(@database.engine, old @database.engine))
   }
 
-  if @freezes_automatically and planner.due_pages(@database.engine) is some(pages) {
+  if @freezes_automatically and planner.due_pages(@database.engine, edit @holders) is some(pages) {
     _ = @database.freeze(pages)
   }
 }
