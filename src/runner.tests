@@ -377,3 +377,66 @@ test "short runs that commit frozen agree with the model" (seed: u32) {
   set_time_limit(120s)
   _ = run_trial(seed, 4, 2, each(true, false), 2, 60, commits_frozen: true)
 }
+
+type Typed = begin | put_a | put_b | delete | get | scan | rollback | commit | upkeep(Upkeep)
+type Upkeep = status | pages | end | create | limit | burn | put
+
+fn typed_line(name: Str, typed: Typed) -> Text {
+  match typed {
+    :put_a => "{name}: put t a {name}"
+    :put_b => "{name}: put t b {name}"
+    :delete | :get => "{name}: {typed} t a"
+    :scan => "{name}: scan t"
+    :begin | :rollback | :commit => "{name}: {typed}"
+    :upkeep(:status) => "status"
+    :upkeep(:pages) => "pages t"
+    :upkeep(:end) => "end {name}"
+    :upkeep(:create) => "create u"
+    :upkeep(:limit) => "limit 3"
+    :upkeep(:burn) => "burn 1"
+    :upkeep(:put) => "put t c {name}"
+  }
+}
+
+// Runs a statement that's typed alone, and returns the reply that's printed.
+fn Runner.answer(edit self, line: Str) -> Text {
+  @run(script.parse(line) else panic("it's a statement"))
+  @settle()
+}
+
+// What a restart mustn't change: the committed rows, the tables, the ages and the next number.
+fn Runner.lasting_state(edit self) -> (Text, List<Text>, Text, Int) {
+  @run(:alone(:scan("t")))
+  engine = @database.engine
+  names = engine.tables.map(table => table.name)
+  (replace(edit @replies, ""), names, reports.ages_summary(engine.ages), engine.ledger.next())
+}
+
+fn page_files() -> List<(Text, List<u8>)> {
+  Fs.files.filter_map((name, file) => {
+    if name.starts_with("db/pages/") { some((copy name, copy file)) } else { none }
+  })
+}
+
+test "a reply waits for all that it reports as done, and for no page if there's nothing such" (
+  steps: List<(Bool, Typed)>,
+) {
+  set_time_limit(120s)
+  database.create("db", 8, 2)
+  var runner = Runner(database.open("db"), false)
+  for line in ["create t", "put t a 0", "ann: begin", "bob: begin"] { _ = runner.answer(line) }
+
+  for (is_ann, typed) in steps {
+    before = page_files()
+    reply = runner.answer(typed_line(if is_ann { "ann" } else { "bob" }, typed))
+    if not ["committed as", "burned 1", "created u", "ages: "].any(done => reply.contains(done)) {
+      expect page_files() == before
+    }
+  }
+
+  reported = runner.lasting_state()
+  _ = take runner
+  Disk.restart(0)
+  var restarted = Runner(database.open("db"), false)
+  expect restarted.lasting_state() == reported
+}
