@@ -76,8 +76,11 @@ None.
 - `create` isn't part of a transaction. Open sessions see the new table at once, and it's empty.
 - Sessions that are open when a script ends are rolled back, in order of name. A line that can't be
   parsed ends the script, and what had committed is kept.
-- A reply is printed only once its work is durable. Statements that arrive together share a save, so
-  after a kill or a disk error, commits that weren't reported may have been kept, in order.
+- A reply is printed only once its work is durable, except that a write which hasn't committed needn't
+  be on disk. After a kill, `pages` may not list it, though its number stays used. A script that
+  ends saves every page.
+- Statements that arrive together share a save, so after a kill or a disk error, commits that weren't
+  reported may have been kept, in order.
 - One run has a database at a time. Another waits five seconds for it, and then fails.
 - `init` refuses a folder that has any of a database's files, even just a page. `run` then names a
   file that's missing.

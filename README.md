@@ -193,8 +193,9 @@ transaction that created or deleted it, and that number's *outcome* is whether i
 
 **Saving and loading**
 - A page that's new or has changed stays marked as unsaved until the marks are cleared.
-- A save writes the outcomes only after its steps for the pages and the catalog have succeeded, and
-  a freeze has a save before it and after it. Replies are printed only after a save has succeeded.
+- A save writes a new commit to the outcomes only after its steps for the pages and the catalog have
+  succeeded, and a freeze has a full save before it and after it. Replies are printed only after a
+  save has succeeded, and has recorded every commit.
 - Loading keeps every saved outcome, and counts any other stamp that it finds as rolled back. Each
   table gets as many pages as the catalog says, and each page that's read keeps its file's slots.
 

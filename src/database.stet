@@ -163,7 +163,43 @@ fn read_page(folder: io.Folder, name: Str, edit ledger: Ledger) -> Page {
   Page.restore(saved.slots, ledger)
 }
 
-// Makes everything that has committed durable. If this fails, the database mustn't be used again.
+// Makes the commits, the tables, the ages and the counter durable. Writes that haven't committed
+// are left in memory if they can be, or a large transaction would save its pages over and over.
+pub fn Database.save_commits(edit self) {
+  claim before Database.save_outcomes(database) {
+    database.has_saved_every_commit()
+      or (Database.save_pages returned _ and Database.save_catalog returned _)
+  }
+
+  claim if succeeds {
+    Database.save_outcomes returned _ and @has_saved_every_commit()
+  }
+
+  if @has_unsaved_commit() { @save() } else { @save_outcomes() }
+}
+
+// Whether the saved outcomes have just the ledger's commits, and the catalog its tables and ages.
+pub spec fn Database.has_saved_every_commit(self) -> Bool {
+  @outcomes.oldest == @engine.ledger.oldest
+    and @engine.ledger.has_just_the_commits(@outcomes.committed)
+    and @catalog.tables.size == @engine.tables.size
+    and @catalog.ages == @engine.ages
+}
+
+// A new table and new ages count too, since they take effect at once.
+fn Database.has_unsaved_commit(self) -> Bool {
+  claim result != @has_saved_every_commit()
+
+  ledger = @engine.ledger
+  saved = @outcomes.committed
+  @outcomes.oldest != ledger.oldest
+    or ledger.committed.first_items(saved.size) != saved
+    or ledger.committed[saved.size..].has(true)
+    or @catalog.tables.size != @engine.tables.size
+    or @catalog.ages != @engine.ages
+}
+
+// Makes everything durable. If this or any save fails, the database mustn't be used again.
 pub fn Database.save(edit self) {
   // Nothing is committed or trimmed on disk until the pages that it depends on are there.
   claim before Database.save_outcomes(_) {

@@ -642,6 +642,29 @@ test "a line is answered as it arrives, and a second run is kept out" with scena
   })
 }
 
+test "a write that hasn't committed is answered as it arrives, and a kill undoes it"
+    with scenarios {
+  with_database(() => {
+    process = start_command("run db")
+    process.type_text("ann: begin\nann: put t a 1\n")
+    expect becomes_true(1s, () => process.stdout() == "ann: began\nann: put a\n")
+    process.signal(:kill)
+    check("> get t a\nno row a\n> put t a 2\nput a, committed as 1")
+  })
+}
+
+test "the next run finds the versions that a script's end rolled back" with scenarios {
+  with_database(() => {
+    expect run_command("run db", input: "ann: begin\nann: put t a 1\n").exit_code == 0
+    check("""
+      > pages t
+      1 page in t
+        page 0: oldest stamp 0 (age 1)
+          a = 1  [created by 0, rolled back]
+      """)
+  })
+}
+
 test "a run waits for one that's about to end" with scenarios {
   with_database(() => {
     first = start_command("run db")
@@ -798,6 +821,30 @@ test "whatever fails, no commit that was reported is lost" with scenarios {
 
     rows = lasting_rows()
     expect [0, 1, 2, 3].any(round => round >= reported and rows == rows_after(round))
+  })
+}
+
+test "whatever fails, a transaction that's typed a line at a time is kept whole or not at all"
+    with scenarios {
+  set_time_limit(120s)
+  with_database(() => {
+    fill_to_the_limit()
+    script = "open: begin\nopen: put t lost 1\n{round_script(1)}open: delete u old\n"
+    replies = simulate(() => {
+      process = start_command("run db")
+      for line in script.lines() {
+        process.type_text("{line}\n")
+        wait(1s)
+      }
+
+      process.signal(:kill)
+      _ = process.wait_for_exit(10s)
+      process.stdout()
+    })
+
+    power_loss()
+    rows = lasting_rows()
+    expect rows == rows_after(1) or (rows == rows_after(0) and not replies.contains("committed"))
   })
 }
 

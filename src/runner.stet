@@ -60,11 +60,13 @@ pub fn Runner.new(take database: Database, freezes_automatically: Bool) -> Runne
   Runner { database, freezes_automatically }
 }
 
-// Saves the work of the statements so far, and only then gives out their replies.
+// Saves what the statements so far have committed, and only then gives out their replies.
 pub fn Runner.settle(edit self) -> Text {
-  claim if succeeds { Database.save returned _ }
+  claim if succeeds {
+    Database.save_commits returned _ and @database.has_saved_every_commit()
+  }
 
-  @database.save()
+  @database.save_commits()
   replace(edit @replies, "")
 }
 
@@ -106,12 +108,15 @@ pub fn Runner.run(edit self, statement: Statement) {
   @replies.add(replace(edit @notices, ""))
 }
 
-// Rolls back the sessions that the script left open.
+// Rolls back the sessions that the script left open, and saves every page, so that the next run
+// finds them just as this one left them.
 pub fn Runner.close_sessions(edit self) {
   for session in @database.engine.sessions.keys().sorted() {
     @roll_back(session)
     @reply(session, "rolled back, since the script ended")
   }
+
+  @database.save()
 }
 
 fn Runner.carry_out(edit self, statement: Statement) -> Text {
