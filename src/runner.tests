@@ -440,3 +440,17 @@ test "a reply waits for all that it reports as done, and for no page if there's 
   var restarted = Runner(database.open("db"), false)
   expect restarted.lasting_state() == reported
 }
+
+test "a commit doesn't rewrite a page that only others have written on" {
+  database.create("db", 8, 1)
+  var runner = Runner(database.open("db"), false)
+  for line in ["create t", "put t a 0", "put t b 0", "ann: begin"] { _ = runner.answer(line) }
+  before = Fs.files["db/pages/0.0"]
+
+  _ = runner.answer(each("ann: put t a 1", "ann: delete t a"))
+  _ = runner.answer(each("put t b 1", "delete t b", "burn 1", "create u", "limit 9"))
+  expect Fs.files["db/pages/0.0"] == before
+
+  _ = runner.answer("ann: commit")
+  expect Fs.files["db/pages/0.0"] != before
+}

@@ -16,9 +16,12 @@ loaded = costs.new_database()
 costs.run(loaded, ["create t", *transaction(ordered, "old", "commit frozen")])
 
 
-def bytes_to_update(keys, piped):
+def bytes_to_update(keys, piped, other_commits=0):
     database = shutil.copytree(loaded, "copy")
-    _, cost = costs.run(database, transaction(keys, "new"), piped)
+    lines = transaction(keys, "new")
+    for count in range(other_commits):
+        lines.insert(count * len(keys) // other_commits, f"put t other {count}")
+    _, cost = costs.run(database, lines, piped)
     assert costs.run(database, ["scan t"])[0].count(" = new\n") == len(keys)
     shutil.rmtree(database)
     return cost.written
@@ -34,3 +37,6 @@ for piped in [False, True]:
     _, cost = costs.run(database, ["create t", *transaction(range(2000), "x" * 100_000)], piped)
     assert cost.written < 10**9, f"{cost.written:,} bytes for large values"
     shutil.rmtree(database)
+
+slow = bytes_to_update(shuffled, piped=False, other_commits=100)
+assert slow <= 3 * quick, f"{slow:,} bytes beside other commits, and {quick:,} in order"
