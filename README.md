@@ -129,6 +129,11 @@ only the pages that changed.
 - While an age is set, giving out a number or finishing a writer goes through every open session too.
 - `commit frozen` finds its pages by looking through those that can be frozen, which takes about 5 ms
   for a million unfrozen rows.
+- Writes stay in memory until they commit, or until a freeze or the end of the script saves every page.
+  While many are waiting, each save for another commit looks through their pages, which takes about
+  15 ms for a million rows.
+- A commit rewrites each page that it changed, whole. So scattered updates are far quicker in one
+  transaction than in many: a million take seconds in one, and minutes in a thousand.
 - A write may go through every slot of its page, so keep `--page-rows` to a few thousand.
 - Reading a key goes through the versions that are newer than the session's snapshot or were rolled
   back, which is at most one for each number in use.
@@ -192,7 +197,9 @@ transaction that created or deleted it, and that number's *outcome* is whether i
   it trims.
 
 **Saving and loading**
-- A page that's new or has changed stays marked as unsaved until the marks are cleared.
+- A page that's new or has changed stays marked as unsaved until its mark is cleared. A save for a
+  reply leaves a marked page out only if it records no new commit, or if the page is in the saved
+  catalog and has no stamp of such a commit.
 - A save writes a new commit to the outcomes only after its steps for the pages and the catalog have
   succeeded, and a freeze has a full save before it and after it. Replies are printed only after a
   save has succeeded, and has recorded every commit.

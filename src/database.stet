@@ -166,16 +166,24 @@ fn read_page(folder: io.Folder, name: Str, edit ledger: Ledger) -> Page {
 // Makes the commits, the tables, the ages and the counter durable. Writes that haven't committed
 // are left in memory if they can be, or a large transaction would save its pages over and over.
 pub fn Database.save_commits(edit self) {
-  claim before Database.save_outcomes(database) {
-    database.has_saved_every_commit()
+  claim before Database.save_outcomes(_) {
+    (old self).has_saved_every_commit()
       or (Database.save_pages returned _ and Database.save_catalog returned _)
   }
+
+  claim before Database.save_catalog(_) { Database.save_pages returned _ }
+  claim before Database.save_pages(database, chosen) { database.needs_no_more_than(chosen) }
 
   claim if succeeds {
     Database.save_outcomes returned _ and @has_saved_every_commit()
   }
 
-  if @has_unsaved_commit() { @save() } else { @save_outcomes() }
+  if @has_unsaved_commit() {
+    @save_pages(@unsaved_pages().filter(id => @is_needed(id)))
+    @save_catalog()
+  }
+
+  @save_outcomes()
 }
 
 // Whether the saved outcomes have just the ledger's commits, and the catalog its tables and ages.
@@ -199,6 +207,44 @@ fn Database.has_unsaved_commit(self) -> Bool {
     or @catalog.ages != @engine.ages
 }
 
+// Whether a page has to be saved before the catalog and the outcomes are. If not, its file already
+// gives the same committed rows. That isn't so after a trim, since the file may have older stamps.
+fn Database.is_needed(self, id: PageId) -> Bool {
+  is_on_disk = @catalog.tables.get(id.table) is some(entry) and id.page < entry.page_count
+  if not is_on_disk or @outcomes.oldest != @engine.ledger.oldest { return true }
+
+  @engine.tables[id.table].pages[id.page].slots.any(slot => {
+    slot is some(version)
+      and ((version.creator is :stamped(creator) and @is_new_commit(creator))
+        or (version.deleter is some(deleter) and @is_new_commit(deleter)))
+  })
+}
+
+fn Database.is_new_commit(self, stamp: Stamp) -> Bool {
+  ledger = @engine.ledger
+  ledger.is_committed(stamp) and @outcomes.committed.get(ledger.position(stamp)) != true
+}
+
+// Whether each unsaved page that's left out is in the saved catalog, and every commit that it has a
+// stamp of is in the saved outcomes.
+spec fn Database.needs_no_more_than(self, chosen: [PageId]) -> Bool {
+  ledger = @engine.ledger
+  every at, table in @engine.tables {
+    every number, page in table.pages {
+      if table.unsaved_pages.has(number) and not chosen.has(PageId { table: at, page: number }) {
+        @catalog.tables.get(at) is some(entry)
+          and number < entry.page_count
+          and @outcomes.oldest == ledger.oldest
+          and every stamp: Stamp {
+            if page.has_stamp(stamp) and ledger.holds(stamp) and ledger.is_committed(stamp) {
+              @outcomes.committed.get(ledger.position(stamp)) == true
+            }
+          }
+      }
+    }
+  }
+}
+
 // Makes everything durable. If this or any save fails, the database mustn't be used again.
 pub fn Database.save(edit self) {
   // Nothing is committed or trimmed on disk until the pages that it depends on are there.
@@ -210,7 +256,7 @@ pub fn Database.save(edit self) {
   claim if succeeds { Database.save_outcomes returned _ }
   claim @engine.differs_only_in_marks(old @engine)
 
-  @save_pages()
+  @save_pages(@unsaved_pages())
   @save_catalog()
   @save_outcomes()
 }
@@ -255,21 +301,33 @@ pub fn Database.freeze(edit self, pages: [PageId]) -> Freeze {
   done
 }
 
-fn Database.save_pages(edit self) {
-  if @engine.tables.all(table => table.unsaved_pages.is_empty()) { return }
+fn Database.unsaved_pages(self) -> List<PageId> {
+  claim every at, table in @engine.tables {
+    every number in table.unsaved_pages { result.has(PageId { table: at, page: number }) }
+  }
+
+  var ids = List<PageId>()
+  for table_number, table in @engine.tables {
+    for number in table.unsaved_pages { ids.push(PageId { table: table_number, page: number }) }
+  }
+
+  ids
+}
+
+fn Database.save_pages(edit self, chosen: [PageId]) {
+  if chosen.is_empty() { return }
 
   pages = @folder.subfolder("pages")
   file_changes.save_many((edit batch) => {
-    for table_number, table in @engine.tables {
-      for number in table.unsaved_pages {
-        name = page_name(table_number, number)
-        file = formats.encode("pages/{name}", SavedPage { slots: table.pages[number].slots })
-        batch.stage(pages, name, file_changes.SaveOptions { mode: 0o666 }, add => add(file))
-      }
+    for id in chosen {
+      name = page_name(id.table, id.page)
+      slots = @engine.tables[id.table].pages[id.page].slots
+      file = formats.encode("pages/{name}", SavedPage { slots })
+      batch.stage(pages, name, file_changes.SaveOptions { mode: 0o666 }, add => add(file))
     }
   })
 
-  @engine.mark_saved()
+  @engine.mark_saved(chosen)
 }
 
 fn Database.save_catalog(edit self) {

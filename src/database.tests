@@ -49,7 +49,7 @@ test "a number that reached a page, but not the outcomes, isn't given out again"
   database.commit_all(["a"], "1")
   database.save()
   database.commit_all(["a"], "lost")
-  database.save_pages()
+  database.save_pages(database.unsaved_pages())
   _ = take database
 
   var reopened = open("db")

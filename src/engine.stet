@@ -169,10 +169,10 @@ pub spec fn Engine.differs_only_in_marks(self, was: Engine) -> Bool {
     }
 }
 
-pub fn Engine.mark_saved(edit self) {
+pub fn Engine.mark_saved(edit self, pages: [PageId]) {
   claim @differs_only_in_marks(old self)
 
-  for edit table in @tables { table.mark_saved() }
+  for id in pages { @tables[id.table].mark_saved(id.page) }
 }
 
 pub fn Engine.create_table(edit self, name: Str) {

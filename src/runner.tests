@@ -379,7 +379,7 @@ test "short runs that commit frozen agree with the model" (seed: u32) {
 }
 
 type Typed = begin | put_a | put_b | delete | get | scan | rollback | commit | upkeep(Upkeep)
-type Upkeep = status | pages | end | create | limit | burn | put
+type Upkeep = status | pages | end | create | limit | burn | put | freeze
 
 fn typed_line(name: Str, typed: Typed) -> Text {
   match typed {
@@ -394,6 +394,7 @@ fn typed_line(name: Str, typed: Typed) -> Text {
     :upkeep(:create) => "create u"
     :upkeep(:limit) => "limit 3"
     :upkeep(:burn) => "burn 1"
+    :upkeep(:freeze) => "freeze 1"
     :upkeep(:put) => "put t c {name}"
   }
 }
@@ -422,14 +423,16 @@ test "a reply waits for all that it reports as done, and for no page if there's 
   steps: List<(Bool, Typed)>,
 ) {
   set_time_limit(120s)
-  database.create("db", 8, 2)
+  database.create("db", 8, each(1, 2))
   var runner = Runner(database.open("db"), false)
   for line in ["create t", "put t a 0", "ann: begin", "bob: begin"] { _ = runner.answer(line) }
 
   for (is_ann, typed) in steps {
     before = page_files()
     reply = runner.answer(typed_line(if is_ann { "ann" } else { "bob" }, typed))
-    if not ["committed as", "burned 1", "created u", "ages: "].any(done => reply.contains(done)) {
+    if not ["committed as", "burned 1", "created u", "ages: ", "froze "].any(
+      done => reply.contains(done)
+    ) {
       expect page_files() == before
     }
   }

@@ -120,7 +120,7 @@ spec fn is_before(a: Place, b: Place) -> Bool {
   a.page < b.page or (a.page == b.page and a.slot < b.slot)
 }
 
-pub fn Table.mark_saved(edit self) { @unsaved_pages.clear() }
+pub fn Table.mark_saved(edit self, number: Int) { _ = @unsaved_pages.swap_remove(number) }
 
 pub fn Table.version_at(self, place: Place) -> read Version {
   @pages[place.page].slots[place.slot] else panic("the index lists only versions that exist")
