@@ -78,6 +78,18 @@ and no other page. If it wrote nothing, nothing is frozen or trimmed.
 **Finish the other sessions first.** One that's still open mustn't see the load, so the load's own rows
 are then left to a later freeze. The commit goes through, and the reply counts only what was done.
 
+## Keeping a table small
+**Refreshing a table makes it grow for good.** Each `put` adds a version, only a freeze removes the old
+ones, and a table never loses pages. Automatic freezing waits for a quarter of the counter, so a table
+whose keys are all put once in each transaction grows to about 64 times its size at 8 bits. The limit
+is 128 times if a session holds freezing back or with `--manual-freeze`, and both double with each
+further bit. For 100,000 short rows, 64 refreshes take the folder from 6 MB to 387 MB, and the run to
+800 MB of memory. `freeze` then frees the slots for new rows, but doesn't shrink the folder.
+
+To keep a table to twice its size, end each refresh with `commit frozen`, or follow it with `freeze`,
+while no other session is open. To shrink one that has grown, `scan` it, and `put` its rows in a new
+database.
+
 ## Sessions that stay open too long
 One forgotten session can stop every writer. To prevent that, set a limit, and run backups in
 protected sessions, which are then the only ones that can keep freezing from making room. Both ages
@@ -107,7 +119,7 @@ headroom, or until no headroom is left.
 **Sessions that leave almost no headroom make writes slow,** since each freeze then frees only a few
 numbers. At 8 bits, 60 writers that take turns need about four times as long as 24, and 63 over ten
 times. If `status` keeps showing less than an eighth of the headroom "after a freeze", choose a wider
-counter with `init --bits`.
+counter with `init --bits`, though that also lets a refreshed table grow more.
 
 ## Backing up
 Copy the folder as a whole, while no run has it open. On Linux, for a database in `data`:
@@ -216,6 +228,8 @@ transaction that created or deleted it, and that number's *outcome* is whether i
 - When a session is warned, the order of the check's lines, and that the ages are durable before
   their reply. The model covers the first two, and simulated failures the last.
 - How early freezing is due, which pages it leaves alone or takes first, and that slots are used again.
+- How large a refreshed table grows, and what overlapping sessions, idle ones and large transactions
+  cost.
 - How many versions a read goes through, and that `init` keeps what's left of a database.
 - That the backup command makes a separate copy. test/backup.sh runs it as it's written here.
 - That each statement makes the right calls of the engine, what a session may do after a refusal, the

@@ -617,6 +617,23 @@ test "of two loads that share a page, the last to commit freezes it" with scenar
   with_database(() => check(transcript))
 }
 
+test "a refreshed table grows as far as README.md says" with scenarios {
+  set_time_limit(120s)
+  run_as_written()
+  (first, ending, copies) = each(
+    ("", "commit", 64),
+    ("reader: begin", "commit", 128),
+    ("", "commit frozen", 2),
+    ("", "commit\nfreeze", 2),
+  )
+  refresh = "w: begin\nw: put t a 1\nw: put t b 1\nw: put t c 1\nw: {ending}\n"
+  scenarios.run(main, autostart: false, () => {
+    expect run_command("init db --page-rows 3") == CommandResult {}
+    script = "create t\n{refresh}{first}\n{refresh.repeat(140)}status"
+    expect run_command("run db", input: script).stdout.contains("table t: {copies} pages, ")
+  })
+}
+
 test "a mistake in the script stops it, and keeps what had committed" with scenarios {
   with_database(() => {
     write_file("script", "put t a 1\n\noops\nput t a 2\n")
