@@ -141,9 +141,9 @@ only the pages that changed.
 - While an age is set, giving out a number or finishing a writer goes through every open session too.
 - `commit frozen` finds its pages by looking through those that can be frozen, which takes about 5 ms
   for a million unfrozen rows.
-- Writes stay in memory until they commit, or until a freeze or the end of the script saves every page.
-  While many are waiting, each save for another commit looks through their pages, which takes about
-  15 ms for a million rows.
+- Writes may stay in memory until they commit, or until a freeze or the end of the script saves every
+  page. While many are waiting, each save for another commit looks through their pages, which takes
+  about 15 ms for a million rows.
 - A commit rewrites each page that it changed, whole. So scattered updates are far quicker in one
   transaction than in many: a million take seconds in one, and minutes in a thousand.
 - A write may go through every slot of its page, so keep `--page-rows` to a few thousand.

@@ -331,6 +331,10 @@ fn Database.save_pages(edit self, chosen: [PageId]) {
 }
 
 fn Database.save_catalog(edit self) {
+  claim if succeeds {
+    @catalog.tables.size == @engine.tables.size and @catalog.ages == @engine.ages
+  }
+
   tables =
     @engine.tables.map(table => CatalogEntry { name: table.name, page_count: table.pages.size })
   if tables == @catalog.tables and @engine.ages == @catalog.ages { return }
@@ -341,6 +345,10 @@ fn Database.save_catalog(edit self) {
 }
 
 fn Database.save_outcomes(edit self) {
+  claim if succeeds {
+    @outcomes.oldest == @engine.ledger.oldest and @outcomes.committed == @engine.ledger.committed
+  }
+
   ledger = @engine.ledger
   outcomes = Outcomes { oldest: ledger.oldest, committed: ledger.committed, laps: ledger.laps }
   if outcomes == @outcomes { return }
