@@ -32,7 +32,7 @@ spec fn Runner.is_unnamed_writing(self) -> Bool {
   @database.engine.sessions.get(unnamed) is some(transaction) and transaction.number is not none
 }
 
-// Whether rules 6 and 7 of NOTES.md let a writer be refused a number now.
+// Whether rule 6 of NOTES.md lets a writer be refused a number now.
 spec fn Runner.may_run_out(self) -> Bool {
   engine = @database.engine
   engine.ledger.headroom() == 0
@@ -43,7 +43,7 @@ spec fn Runner.may_run_out(self) -> Bool {
     })
 }
 
-// Whether rule 8 lets the limit end this session.
+// Whether rule 7 of NOTES.md lets the limit end this session.
 spec fn has_reached_limit(engine: Engine, session: Str) -> Bool {
   engine.sessions.get(session) is some(transaction)
     and not transaction.is_protected
