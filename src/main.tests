@@ -5,17 +5,28 @@ import server/scenarios {
   read_file_bytes, run_command, start_command, wait, write_file,
 }
 
-// Runs a scene on a new database, with a 4-bit counter, two rows to a page and the table t.
-fn with_database(scene: fn()) {
-  scenarios.run(main, autostart: false, () => {
-    expect run_command("init db --bits 4 --page-rows 2") == CommandResult {}
-    expect run_command("run db", input: "create t") == CommandResult { stdout: "created t\n" }
+// Runs a scene on a machine that has the program, and no database.
+fn with_program(scene: fn()) { scenarios.run(main, autostart: false, scene) }
+
+// Runs a scene on a new database, db, which `init` makes with these settings.
+fn with_empty_database(settings: Str, scene: fn()) {
+  with_program(() => {
+    expect run_command("init db {settings}") == CommandResult {}
     scene()
   })
 }
 
-// In a transcript, "> " marks the script's lines, and the rest are the replies.
-fn check(transcript: Str, exit_code: Int = 0, options: Str = "") {
+// The same, with the table t.
+fn with_database(settings: Str = "--bits 4 --page-rows 2", scene: fn()) {
+  with_empty_database(settings, () => {
+    check("> create t\ncreated t")
+    scene()
+  })
+}
+
+// Runs a script on db. In a transcript, "> " marks the script's lines, and the rest are the
+// replies. `error` is the message that the run ends with, if it has one.
+fn check(transcript: Str, exit_code: Int = 0, options: Str = "", error: Str? = none) {
   var input = "", stdout = ""
   for line in transcript.lines() {
     if line.strip_prefix("> ") is some(statement) {
@@ -25,7 +36,9 @@ fn check(transcript: Str, exit_code: Int = 0, options: Str = "") {
     }
   }
 
-  expect run_command("run db {options}", input: input) == CommandResult { exit_code, stdout }
+  stderr = error.map(message => "wrapdb: {message}\n") else ""
+  expect run_command("run db {options}", input: input)
+    == CommandResult { exit_code, stdout, stderr }
 }
 
 test "sessions interleave, and the next run finds what they committed" with scenarios {
@@ -89,7 +102,7 @@ test "a refusal undoes its whole transaction, and the rest of it is refused" wit
 }
 
 test "only a commit or a rollback ends a transaction that was refused" with scenarios {
-  (ending, reply) = each(
+  (statement, reply) = each(
     ("commit", "refused: the transaction was rolled back"),
     ("commit frozen", "refused: the transaction was rolled back"),
     ("rollback", "rolled back"),
@@ -109,7 +122,7 @@ test "only a commit or a rollback ends a transaction that was refused" with scen
     bob: began
     > bob: commit
     bob: committed, with nothing written
-    > ann: {ending}
+    > ann: {statement}
     ann: {reply}
     > ann: begin
     ann: began
@@ -204,7 +217,7 @@ test "an open session stops writers in time, and is named" with scenarios {
 }
 
 test "a session doesn't keep the age of a writer that was rolled back" with scenarios {
-  (ending, reply, exit_code) = each(
+  (statement, reply, exit_code) = each(
     ("w: rollback", "w: rolled back as 0", 0),
     ("end w", "w: ended at age 7; rolled back", 0),
     ("w: get u a", "w: refused: no such table; rolled back", 1),
@@ -220,7 +233,7 @@ test "a session doesn't keep the age of a writer that was rolled back" with scen
     r: began
     > burn 4
     burned 4
-    > {ending}
+    > {statement}
     {reply}
     > status
     headroom: 0 of 7, or 3 after a freeze
@@ -345,10 +358,7 @@ test "an age is from 2 to the largest headroom, and a refusal leaves it as it wa
     > warn off
     ages: warn off, limit {largest}
     """
-  scenarios.run(main, autostart: false, () => {
-    expect run_command("init db --bits {bits}") == CommandResult {}
-    check(transcript, exit_code: 1)
-  })
+  with_empty_database("--bits {bits}", () => check(transcript, exit_code: 1))
 }
 
 test "a database from before there were ages opens with both off" with scenarios {
@@ -620,16 +630,15 @@ test "of two loads that share a page, the last to commit freezes it" with scenar
 test "a refreshed table grows as far as README.md says" with scenarios {
   set_time_limit(120s)
   run_as_written()
-  (first, ending, copies) = each(
+  (first, commit, copies) = each(
     ("", "commit", 64),
     ("reader: begin", "commit", 128),
     ("", "commit frozen", 2),
     ("", "commit\nfreeze", 2),
   )
-  refresh = "w: begin\nw: put t a 1\nw: put t b 1\nw: put t c 1\nw: {ending}\n"
-  scenarios.run(main, autostart: false, () => {
-    expect run_command("init db --page-rows 3") == CommandResult {}
-    script = "create t\n{refresh}{first}\n{refresh.repeat(140)}status"
+  refresh = "w: begin\nw: put t a 1\nw: put t b 1\nw: put t c 1\nw: {commit}\n"
+  with_database("--page-rows 3", () => {
+    script = "{refresh}{first}\n{refresh.repeat(140)}status"
     expect run_command("run db", input: script).stdout.contains("table t: {copies} pages, ")
   })
 }
@@ -654,8 +663,7 @@ test "a line is answered as it arrives, and a second run is kept out" with scena
     first = start_command("run db")
     first.type_text("put t a 1\n")
     expect becomes_true(1s, () => first.stdout() == "put a, committed as 0\n")
-    expect run_command("run db")
-      == CommandResult { exit_code: 3, stderr: "wrapdb: the database is in use by another run\n" }
+    check("", exit_code: 3, error: "the database is in use by another run")
   })
 }
 
@@ -694,11 +702,10 @@ test "a run waits for one that's about to end" with scenarios {
 }
 
 test "the settings, or their defaults, last from one run to the next" with scenarios {
-  (options, page_rows, last_number) = each(("", 64, 255), ("--bits 10 --page-rows 3", 3, 1023))
-  scenarios.run(main, autostart: false, () => {
-    expect run_command("init db {options}") == CommandResult {}
+  (settings, page_rows, last_number) = each(("", 64, 255), ("--bits 10 --page-rows 3", 3, 1023))
+  with_database(settings, () => {
     puts = List.filled_by(page_rows, key => "put t {key} 1\n").join("")
-    full = run_command("run db", input: "create t\n{puts}status").stdout
+    full = run_command("run db", input: "{puts}status").stdout
     expect full.contains(" of 0..{last_number}, ") and full.contains("table t: 1 page, ")
     expect run_command("run db", input: "put t more 1\nstatus").stdout
       .contains("table t: 2 pages, ")
@@ -714,10 +721,11 @@ test "each way that a command can be wrong has its exit code" with scenarios {
     expect run_command("init db").exit_code == 3
     expect run_command("run other").exit_code == 3
     write_file("db/outcomes", "junk")
-    expect run_command("run db") == CommandResult {
+    check(
+      "",
       exit_code: 3,
-      stderr: "wrapdb: the database's file outcomes is damaged, or doesn't belong with the others\n",
-    }
+      error: "the database's file outcomes is damaged, or doesn't belong with the others",
+    )
   })
 }
 
@@ -730,8 +738,7 @@ test "a database that has lost files isn't taken for an empty folder" with scena
 
     expect run_command("init db")
       == CommandResult { exit_code: 3, stderr: "wrapdb: that folder has a database already\n" }
-    expect run_command("run db")
-      == CommandResult { exit_code: 3, stderr: "wrapdb: \"db/catalog\": no such file or folder\n" }
+    check("", exit_code: 3, error: `"db/catalog": no such file or folder`)
   })
 }
 
@@ -742,10 +749,11 @@ test "a page from an older copy can't give a key a second row" with scenarios {
     expect run_command("run db", input: "put t a 2\nfreeze").exit_code == 0
 
     write_file("db/pages/0.0", stale)
-    expect run_command("run db", input: "scan t\ndelete t a\nscan t") == CommandResult {
+    check(
+      "> scan t\n> delete t a\n> scan t",
       exit_code: 3,
-      stderr: "wrapdb: the pages of table t don't belong together, since a key has two rows\n",
-    }
+      error: "the pages of table t don't belong together, since a key has two rows",
+    )
   })
 }
 
@@ -787,8 +795,14 @@ fn rows_after(round: Int) -> Text {
 }
 
 // A transaction that changes a row in each table.
-fn round_script(round: Int, ending: Str = "commit") -> Text {
-  "w: begin\nw: put t round {round}\nw: put u round {round}\nw: {ending}\n"
+fn round_script(round: Int, commit: Str = "commit") -> Text {
+  "w: begin\nw: put t round {round}\nw: put u round {round}\nw: {commit}\n"
+}
+
+// Checks that all of round 1 has lasted, or else that none of it has and no reply said otherwise.
+fn check_whole_or_nothing(replies: Str) {
+  rows = lasting_rows()
+  expect rows == rows_after(1) or (rows == rows_after(0) and not replies.contains("committed"))
 }
 
 test "whatever fails during a freeze, every row stays as it was" with scenarios {
@@ -805,9 +819,7 @@ test "whatever fails, a commit that's frozen at once is kept whole or not at all
   with_database(() => {
     fill_to_the_limit()
     reply = simulate(() => run_command("run db", input: "{round_script(1)}freeze\n"))
-    rows = lasting_rows()
-    expect rows == rows_after(1)
-      or (rows == rows_after(0) and not reply.stdout.contains("committed"))
+    check_whole_or_nothing(reply.stdout)
   })
 }
 
@@ -816,9 +828,7 @@ test "whatever fails, commit frozen keeps its transaction whole or not at all" w
   with_database(() => {
     fill_to_the_limit()
     reply = simulate(() => run_command("run db", input: round_script(1, "commit frozen")))
-    rows = lasting_rows()
-    expect rows == rows_after(1)
-      or (rows == rows_after(0) and not reply.stdout.contains("committed"))
+    check_whole_or_nothing(reply.stdout)
   })
 }
 
@@ -860,8 +870,7 @@ test "whatever fails, a transaction that's typed a line at a time is kept whole 
     })
 
     power_loss()
-    rows = lasting_rows()
-    expect rows == rows_after(1) or (rows == rows_after(0) and not replies.contains("committed"))
+    check_whole_or_nothing(replies)
   })
 }
 
@@ -892,7 +901,7 @@ test "a transaction is all or nothing, even if its recovery fails too" with scen
 }
 
 test "whatever fails while a database is made, it can be made again or used" with scenarios {
-  scenarios.run(main, autostart: false, () => {
+  with_program(() => {
     first = simulate(() => run_command("init db"))
     if first.exit_code != 0 { _ = run_command("init db") }
     check("> create t\ncreated t\n> put t a 1\nput a, committed as 0")
@@ -903,7 +912,7 @@ test "whatever fails while a database is made, it can be made again or used" wit
 
 test "a database that's said to exist survives a power cut, even if its last sync failed"
     with scenarios {
-  scenarios.run(main, autostart: false, () => {
+  with_program(() => {
     faults = "error(Disk.sync_yielding, 6, failed(other)), late_power_loss(after_failed_sync, 1)"
     expect simulate(replay: faults, () => run_command("init db")).exit_code == 3
     expect run_command("init db").stderr == "wrapdb: that folder has a database already\n"
@@ -912,7 +921,7 @@ test "a database that's said to exist survives a power cut, even if its last syn
 }
 
 test "of two inits at once, one makes the database and the other is refused" with scenarios {
-  scenarios.run(main, autostart: false, () => {
+  with_program(() => {
     exit_codes = simulate(only: [], () => {
       narrow = start_command("init db --bits 4")
       wide = start_command("init db --bits 5")
@@ -1142,54 +1151,50 @@ const freezing_by_hand = """
   no row z
   """
 
-const bad_line_script = """
-  limit off
-  freeze
-  w: begin
-  w: put t a 7
-  burn 2
-  r: begin
-  burn 4
-  w: rollback
-  status
-  put t a 8
-  r: get t a
-  limit soon
-  """
-
-const bad_line_replies = """
+const rollback_and_bad_age = """
+  > limit off
   ages: warn off, limit off
+  > freeze
   froze 1 page: 0 frozen, 1 removed, 2 outcomes trimmed, headroom 7
+  > w: begin
   w: began
+  > w: put t a 7
   w: put a
+  > burn 2
   burned 2
+  > r: begin
   r: began
+  > burn 4
   burned 4
+  > w: rollback
   w: rolled back as 8
+  > status
   headroom: 0 of 7, or 3 after a freeze
   blocked by: r, at 11 (age 4)
   counter: next 15 of 0..15, wrapped 3 times
   outcomes: 7 kept, from 8
   table t: 2 pages, 1 unfrozen, oldest stamp 8 (age 7)
   session r: reading, needs outcomes from 11 (age 4)
+  > put t a 8
   put a, committed as 15
+  > r: get t a
   r: a = 6
+  > limit soon
   r: rolled back, since the script ended
   """
 
 test "the owner's examples of sessions that stay open too long" with scenarios {
-  scenarios.run(main, autostart: false, () => {
-    expect run_command("init db --bits 4 --page-rows 4") == CommandResult {}
+  with_empty_database("--bits 4 --page-rows 4", () => {
     check(ending_a_writer)
     check(forgotten_reader, exit_code: 1)
     check(inherited_ages, exit_code: 1)
     check(protected_backup, exit_code: 1)
     check(freezing_by_hand, exit_code: 1, options: "--manual-freeze")
-    expect run_command("run db", input: bad_line_script) == CommandResult {
+    check(
+      rollback_and_bad_age,
       exit_code: 2,
-      stdout: "{bad_line_replies}\n",
-      stderr: "wrapdb: line 12: expected an age, in digits, or `off`\n",
-    }
+      error: "line 12: expected an age, in digits, or `off`",
+    )
   })
 }
 
@@ -1339,26 +1344,33 @@ const nothing_to_commit = """
   table u: 1 page, 1 unfrozen, oldest stamp 11 (age 2)
   """
 
+const word_too_many = """
+  > w: begin
+  w: began
+  > w: put t q lost
+  w: put q
+  > w: commit frozen now
+  w: rolled back, since the script ended
+  """
+
+const no_session_named = """
+  > get t q
+  no row q
+  > commit frozen
+  """
+
 test "the owner's examples of freezing a load as it commits" with scenarios {
-  scenarios.run(main, autostart: false, () => {
-    expect run_command("init db --bits 4 --page-rows 3") == CommandResult {}
+  with_empty_database("--bits 4 --page-rows 3", () => {
     check(first_load)
     check(load_beside_other_pages)
     check(load_with_no_headroom, exit_code: 1, options: "--manual-freeze")
     check(nothing_to_commit, exit_code: 1)
-
-    extra_word = "w: begin\nw: put t q lost\nw: commit frozen now\n"
-    expect run_command("run db", input: extra_word) == CommandResult {
+    check(
+      word_too_many,
       exit_code: 2,
-      stdout: "w: began\nw: put q\nw: rolled back, since the script ended\n",
-      stderr: "wrapdb: line 3: unknown statement, or the wrong number of words for it\n",
-    }
-
-    expect run_command("run db", input: "get t q\ncommit frozen\n") == CommandResult {
-      exit_code: 2,
-      stdout: "no row q\n",
-      stderr: "wrapdb: line 2: this needs a session, as in `ann: begin`\n",
-    }
+      error: "line 3: unknown statement, or the wrong number of words for it",
+    )
+    check(no_session_named, exit_code: 2, error: "line 2: this needs a session, as in `ann: begin`")
   })
 }
 
@@ -1476,8 +1488,7 @@ const after_the_update = """
 
 test "the owner's examples of forty writers, and of an update beside idle readers" with scenarios {
   set_time_limit(120s)
-  scenarios.run(main, autostart: false, () => {
-    expect run_command("init db") == CommandResult {}
+  with_empty_database("", () => {
     check(forty_writers())
     check(update_beside_idle_readers, exit_code: 1)
     check(after_the_update)
@@ -1544,8 +1555,7 @@ fn readers_at_the_limit() -> Text {
 
 test "the owner's examples of readers that hold freezing back" with scenarios {
   set_time_limit(120s)
-  scenarios.run(main, autostart: false, () => {
-    expect run_command("init db --bits 6 --page-rows 2") == CommandResult {}
+  with_empty_database("--bits 6 --page-rows 2", () => {
     check(commit_frozen_beside_a_reader)
     check(readers_at_the_limit(), exit_code: 1)
   })
