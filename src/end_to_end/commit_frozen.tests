@@ -99,7 +99,7 @@ test "of two loads that share a page, the last to commit freezes it" with scenar
   with_database(() => check(transcript))
 }
 
-// The owner's examples of freezing a load as it commits, which also share one database.
+// These scripts run in turn on one database, in the test that follows them.
 const first_load = """
   > create t
   created t
@@ -260,7 +260,8 @@ const no_session_named = """
   > commit frozen
   """
 
-test "the owner's examples of freezing a load as it commits" with scenarios {
+test "commit frozen works beside other pages, with no headroom, and with nothing to commit"
+    with scenarios {
   with_empty_database("--bits 4 --page-rows 3", () => {
     check(first_load)
     check(load_beside_other_pages)

@@ -237,8 +237,8 @@ test "a writer that began later doesn't hold a warning back" with scenarios {
   with_database(() => check(transcript))
 }
 
-// The owner's examples of sessions that stay open too long, which run in turn on one database.
-const ending_a_writer = """
+// These scripts run in turn on one database, in the test that follows them.
+const writer_ended_by_hand = """
   > create t
   created t
   > put t a 1
@@ -395,7 +395,7 @@ const protected_backup = """
   p: refused: the transaction was rolled back
   """
 
-const freezing_by_hand = """
+const ages_with_manual_freezing = """
   > freeze
   froze 2 pages: 1 frozen, 1 removed, 1 outcome trimmed, headroom 7
   > limit 8
@@ -471,13 +471,14 @@ const rollback_and_bad_age = """
   r: rolled back, since the script ended
   """
 
-test "the owner's examples of sessions that stay open too long" with scenarios {
+test "over several runs, old sessions are warned and ended, and a protected one stops writers"
+    with scenarios {
   with_empty_database("--bits 4 --page-rows 4", () => {
-    check(ending_a_writer)
+    check(writer_ended_by_hand)
     check(forgotten_reader, exit_code: 1)
     check(inherited_ages, exit_code: 1)
     check(protected_backup, exit_code: 1)
-    check(freezing_by_hand, exit_code: 1, options: "--manual-freeze")
+    check(ages_with_manual_freezing, exit_code: 1, options: "--manual-freeze")
     check(
       rollback_and_bad_age,
       exit_code: 2,

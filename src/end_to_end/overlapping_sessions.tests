@@ -2,7 +2,7 @@
 import server/scenarios
 import /src/main { check, with_empty_database }
 
-// The owner's examples of sessions that overlap or stay idle. The first three share one database.
+// Forty sessions take turns, and each writes one row.
 fn forty_writers() -> Text {
   var transcript = "> create t\ncreated t\n"
   for turn in 1..340 {
@@ -114,7 +114,8 @@ const after_the_update = """
   key300 = v
   """
 
-test "the owner's examples of forty writers, and of an update beside idle readers" with scenarios {
+test "forty writers take turns, and then idle readers keep their rows through an update"
+    with scenarios {
   set_time_limit(120s)
   with_empty_database("", () => {
     check(forty_writers())
@@ -181,7 +182,8 @@ fn readers_at_the_limit() -> Text {
   "{transcript}> scan t\n3 rows in t\n  a = last\n  b = 2\n  c = 2"
 }
 
-test "the owner's examples of readers that hold freezing back" with scenarios {
+test "readers that use all the headroom keep their rows, and only the oldest stops a writer"
+    with scenarios {
   set_time_limit(120s)
   with_empty_database("--bits 6 --page-rows 2", () => {
     check(commit_frozen_beside_a_reader)
