@@ -30,6 +30,17 @@ test "each way that a command can be wrong has its exit code" with scenarios {
   })
 }
 
+test "init refuses a folder that has a database, and run refuses one that hasn't" with scenarios {
+  with_database(() => {
+    expect run_command("init db")
+      == CommandResult { exit_code: 3, stderr: "wrapdb: that folder has a database already\n" }
+    expect run_command("run elsewhere", input: "scan t\n") == CommandResult {
+      exit_code: 3,
+      stderr: "wrapdb: that folder has no database, so run `wrapdb init` first\n",
+    }
+  })
+}
+
 test "a mistake in the script stops it, and keeps what had committed" with scenarios {
   with_database(() => {
     write_file("script", "put t a 1\n\noops\nput t a 2\n")
