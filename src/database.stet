@@ -4,10 +4,15 @@
 //     outcomes    the oldest number in use, and whether each from there on has committed
 //     pages/T.P   page P of table T
 //
-// Each file is replaced whole or not at all. There's no log, because the order of the writes is
-// enough. Pages go first, and whichever of them a kill lets through, the outcomes on disk still
-// give the same rows: new stamps count as rolled back, and freezing changes nothing that a reader
-// sees. Replacing the outcomes then commits, and trims, in one step.
+// Each file is replaced whole or not at all. There's no log, because the order of the writes in
+// `Database.save` is enough: pages, then the catalog, then the outcomes. Whichever pages a kill
+// lets through, the outcomes on disk still give the same rows: new stamps count as rolled back, and
+// freezing changes nothing that a reader sees. Replacing the outcomes then commits, and trims, in
+// one step.
+//
+// A *lasting change* is one that a restart has to keep: a commit, a new table, new ages or a trim.
+// A save may leave a changed page out if no lasting change depends on it. The page's old file then
+// gives the same committed rows, so a kill loses only writes that it would have rolled back anyway.
 import bytes { Anywhere, Bytes }
 import file_changes
 import io
@@ -24,6 +29,10 @@ pub type Problem =
   | in_use
   | damaged(file: Text)
   | mixed_pages(table: Text)
+
+// How much a save has to make durable, besides where the counter stands. A reply waits only for the
+// lasting changes, or a large transaction would save its pages over and over before it committed.
+pub type SaveScope = lasting_changes | everything
 
 pub unique type Database {
   pub engine: Engine,
@@ -163,23 +172,25 @@ fn read_page(folder: io.Folder, name: Str, edit ledger: Ledger) -> Page {
   Page.restore(saved.slots, ledger)
 }
 
-// Makes the commits, the tables, the ages and the counter durable. Writes that haven't committed
-// are left in memory if they can be, or a large transaction would save its pages over and over.
-pub fn Database.save_commits(edit self) {
-  claim before Database.save_outcomes(_) {
-    (old self).has_saved_every_commit()
-      or (Database.save_pages returned _ and Database.save_catalog returned _)
-  }
-
+// If a save fails, the database mustn't be used again.
+pub fn Database.save(edit self, scope: SaveScope) {
+  // Nothing is committed or trimmed on disk until the pages that it depends on are there. The
+  // outcomes are saved alone only to record numbers that were given out.
   claim before Database.save_catalog(_) { Database.save_pages returned _ }
-  claim before Database.save_pages(database, chosen) { database.needs_no_more_than(chosen) }
-
-  claim if succeeds {
-    Database.save_outcomes returned _ and @has_saved_every_commit()
+  claim before Database.save_outcomes(_) {
+    (Database.save_pages returned _ and Database.save_catalog returned _)
+      or (scope is :lasting_changes and (old self).has_saved_lasting_changes())
   }
 
-  if @has_unsaved_commit() {
-    @save_pages(@unsaved_pages().filter(id => @is_needed(id)))
+  claim before Database.save_pages(database, chosen) { database.is_enough_for(scope, chosen) }
+  claim if succeeds {
+    Database.save_outcomes returned _ and @has_saved_lasting_changes()
+  }
+
+  claim @engine.differs_only_in_marks(old @engine)
+
+  if scope is :everything or @has_unsaved_lasting_change() {
+    @save_pages(@pages_to_save(scope))
     @save_catalog()
   }
 
@@ -187,16 +198,15 @@ pub fn Database.save_commits(edit self) {
 }
 
 // Whether the saved outcomes have just the ledger's commits, and the catalog its tables and ages.
-pub spec fn Database.has_saved_every_commit(self) -> Bool {
+pub spec fn Database.has_saved_lasting_changes(self) -> Bool {
   @outcomes.oldest == @engine.ledger.oldest
     and @engine.ledger.has_just_the_commits(@outcomes.committed)
     and @catalog.tables.size == @engine.tables.size
     and @catalog.ages == @engine.ages
 }
 
-// A new table and new ages count too, since they take effect at once.
-fn Database.has_unsaved_commit(self) -> Bool {
-  claim result != @has_saved_every_commit()
+fn Database.has_unsaved_lasting_change(self) -> Bool {
+  claim result != @has_saved_lasting_changes()
 
   ledger = @engine.ledger
   saved = @outcomes.committed
@@ -207,9 +217,16 @@ fn Database.has_unsaved_commit(self) -> Bool {
     or @catalog.ages != @engine.ages
 }
 
-// Whether a page has to be saved before the catalog and the outcomes are. If not, its file already
-// gives the same committed rows. That isn't so after a trim, since the file may have older stamps.
-fn Database.is_needed(self, id: PageId) -> Bool {
+fn Database.pages_to_save(self, scope: SaveScope) -> List<PageId> {
+  match scope {
+    :lasting_changes => @unsaved_pages().filter(id => @lasting_changes_depend_on(id))
+    :everything => @unsaved_pages()
+  }
+}
+
+// Whether the catalog is about to count this page for the first time, or it has a stamp of a new
+// commit. After a trim that's so of any page, since its file may have stamps from before the trim.
+fn Database.lasting_changes_depend_on(self, id: PageId) -> Bool {
   is_on_disk = @catalog.tables.get(id.table) is some(entry) and id.page < entry.page_count
   if not is_on_disk or @outcomes.oldest != @engine.ledger.oldest { return true }
 
@@ -225,14 +242,15 @@ fn Database.is_new_commit(self, stamp: Stamp) -> Bool {
   ledger.is_committed(stamp) and @outcomes.committed.get(ledger.position(stamp)) != true
 }
 
-// Whether each unsaved page that's left out is in the saved catalog, and every commit that it has a
-// stamp of is in the saved outcomes.
-spec fn Database.needs_no_more_than(self, chosen: [PageId]) -> Bool {
+// Whether a save of this scope may leave out the unsaved pages that weren't chosen. Each has to be
+// in the saved catalog, and every commit that it has a stamp of has to be in the saved outcomes.
+spec fn Database.is_enough_for(self, scope: SaveScope, chosen: [PageId]) -> Bool {
   ledger = @engine.ledger
   every at, table in @engine.tables {
     every number, page in table.pages {
       if table.unsaved_pages.has(number) and not chosen.has(PageId { table: at, page: number }) {
-        @catalog.tables.get(at) is some(entry)
+        scope is :lasting_changes
+          and @catalog.tables.get(at) is some(entry)
           and number < entry.page_count
           and @outcomes.oldest == ledger.oldest
           and every stamp: Stamp {
@@ -245,31 +263,15 @@ spec fn Database.needs_no_more_than(self, chosen: [PageId]) -> Bool {
   }
 }
 
-// Makes everything durable. If this or any save fails, the database mustn't be used again.
-pub fn Database.save(edit self) {
-  // Nothing is committed or trimmed on disk until the pages that it depends on are there.
-  claim before Database.save_outcomes(_) {
-    Database.save_pages returned _ and Database.save_catalog returned _
-  }
-
-  claim before Database.save_catalog(_) { Database.save_pages returned _ }
-  claim if succeeds { Database.save_outcomes returned _ }
-  claim @engine.differs_only_in_marks(old @engine)
-
-  @save_pages(@unsaved_pages())
-  @save_catalog()
-  @save_outcomes()
-}
-
 // Freezes these pages and trims the outcomes, durably.
 pub fn Database.freeze(edit self, pages: [PageId]) -> Freeze {
   // A frozen row is committed whatever the outcomes say. So its commit has to be on disk already,
   // or a kill could keep the frozen part of a transaction and lose the rest.
-  claim before Engine.freeze(_, _) { Database.save returned _ }
+  claim before Engine.freeze(_, _) { Database.save(scope: :everything) returned _ }
 
   // The trim has to be on disk before the numbers that it freed are used.
   claim if succeeds {
-    after Engine.freeze(_, _) returned _ { Database.save returned _ }
+    after Engine.freeze(_, _) returned _ { Database.save(scope: :everything) returned _ }
   }
 
   claim identical(@engine.sessions, old @engine.sessions)
@@ -295,9 +297,9 @@ pub fn Database.freeze(edit self, pages: [PageId]) -> Freeze {
     }
   }
 
-  @save()
+  @save(:everything)
   done = @engine.freeze(pages)
-  @save()
+  @save(:everything)
   done
 }
 

@@ -33,13 +33,13 @@ test "a restart keeps what had committed, and rolls back what was running" {
   var database = small_database()
   database.commit_all(["a", "b"], "1")
   database.put_all("ann", ["a", "c"], "2")
-  database.save()
+  database.save(:everything)
   _ = take database
 
   expect rows_on_disk() == "a=1 b=1"
   var reopened = open("db")
   reopened.commit_all(["a"], "3")
-  reopened.save()
+  reopened.save(:everything)
   _ = take reopened
   expect rows_on_disk() == "a=3 b=1"
 }
@@ -47,7 +47,7 @@ test "a restart keeps what had committed, and rolls back what was running" {
 test "a number that reached a page, but not the outcomes, isn't given out again" {
   var database = small_database()
   database.commit_all(["a"], "1")
-  database.save()
+  database.save(:everything)
   database.commit_all(["a"], "lost")
   database.save_pages(database.unsaved_pages())
   _ = take database
@@ -55,7 +55,7 @@ test "a number that reached a page, but not the outcomes, isn't given out again"
   var reopened = open("db")
   expect reopened.engine.ledger.next() == 2
   reopened.commit_all(["b"], "1")
-  reopened.save()
+  reopened.save(:everything)
   _ = take reopened
   expect rows_on_disk() == "a=1 b=1"
 }
@@ -63,7 +63,7 @@ test "a number that reached a page, but not the outcomes, isn't given out again"
 test "freezing shrinks the file of outcomes" {
   var database = small_database()
   for count in 0..7 { database.commit_all(["a"], "{count}") }
-  database.save()
+  database.save(:everything)
   full_size = io.read("db/outcomes").size
 
   expect database.freeze(planner.freezable_pages(database.engine)).trimmed == 7
@@ -75,7 +75,7 @@ test "freezing shrinks the file of outcomes" {
 test "damage is reported, and never read as an empty page or a rollback" {
   var database = small_database()
   database.commit_all(["a"], "1")
-  database.save()
+  database.save(:everything)
   _ = take database
 
   name = each("catalog", "outcomes", "pages/0.0")
@@ -88,7 +88,7 @@ test "damage is reported, and never read as an empty page or a rollback" {
 test "a page from before its outcomes were trimmed is refused" {
   var database = small_database()
   database.commit_all(["a"], "1")
-  database.save()
+  database.save(:everything)
   stale = io.read("db/pages/0.0")
   _ = database.freeze(planner.freezable_pages(database.engine))
   _ = take database
@@ -120,25 +120,25 @@ test "ages that don't fit the counter are refused" {
 test "a save rewrites only the files that changed" {
   var database = small_database()
   database.commit_all(["a", "b"], "1")
-  database.save()
+  database.save(:everything)
 
   // A file that's written again loses this mark.
   names = ["catalog", "outcomes", "pages/0.0", "pages/0.1"]
   folder = io.Folder.open_to_edit("db")
   for name in names { folder.save(name, "mark") }
-  database.save()
+  database.save(:everything)
   expect names.all(name => folder.read(name) == "mark")
 
   database.engine.begin("ann")
   _ = database.engine.write("ann", "t", "b", none)
-  database.save()
+  database.save(:everything)
   expect names.filter(name => folder.read(name) != "mark") == ["outcomes", "pages/0.1"]
 }
 
 test "a folder that has lost its catalog keeps its outcomes" {
   var database = small_database()
   database.commit_all(["a"], "1")
-  database.save()
+  database.save(:everything)
   _ = take database
 
   outcomes = io.read("db/outcomes")
@@ -150,7 +150,7 @@ test "a folder that has lost its catalog keeps its outcomes" {
 test "whichever files are lost, a database can be made exactly when nothing is left" {
   var database = small_database()
   database.commit_all(["a", "b"], "1")
-  database.save()
+  database.save(:everything)
   _ = take database
 
   var left = List<(Text, List<u8>)>()

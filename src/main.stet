@@ -2,7 +2,7 @@
 import cli
 import io
 import system
-import ./database { Problem }
+import ./database { Problem, SaveScope }
 import ./ring { Bits }
 import ./runner { Runner }
 import ./script
@@ -42,7 +42,7 @@ fn run(folder: Path, options: Run) -> Bool {
   var runner = Runner(database.open(folder), not options.manual_freeze), line_number = 0
   loop {
     if not input.buffered().has('\n') or runner.replies.size >= max_held_bytes {
-      print_replies(edit runner)
+      save_and_print(edit runner, :lasting_changes)
     }
 
     next_line = input.read_line() catch e { fail Failure.bad_script("{e}") }
@@ -60,13 +60,14 @@ fn run(folder: Path, options: Run) -> Bool {
   runner.has_refused
 }
 
+// The last save leaves nothing out, so the next run finds every page just as this one left it.
 fn end_script(edit runner: Runner) {
-  runner.close_sessions()
-  print_replies(edit runner)
+  runner.roll_back_open_sessions()
+  save_and_print(edit runner, :everything)
 }
 
-fn print_replies(edit runner: Runner) {
-  replies = runner.settle()
+fn save_and_print(edit runner: Runner, scope: SaveScope) {
+  replies = runner.settle(scope)
   io.write_stdout(replies) catch e { fail Failure.lost_output("output was lost: {e}") }
 }
 

@@ -1,6 +1,6 @@
 // Runs statements on a database, and words the replies.
 import ./ages { Threshold, least_age }
-import ./database { Database }
+import ./database { Database, SaveScope }
 import ./engine { Engine, Refusal }
 import ./planner
 import ./reports
@@ -60,13 +60,13 @@ pub fn Runner.new(take database: Database, freezes_automatically: Bool) -> Runne
   Runner { database, freezes_automatically }
 }
 
-// Saves what the statements so far have committed, and only then gives out their replies.
-pub fn Runner.settle(edit self) -> Text {
+// Saves the work of the statements so far, and only then gives out their replies.
+pub fn Runner.settle(edit self, scope: SaveScope) -> Text {
   claim if succeeds {
-    Database.save_commits returned _ and @database.has_saved_every_commit()
+    Database.save(scope: scope) returned _ and @database.has_saved_lasting_changes()
   }
 
-  @database.save_commits()
+  @database.save(scope)
   replace(edit @replies, "")
 }
 
@@ -108,15 +108,11 @@ pub fn Runner.run(edit self, statement: Statement) {
   @replies.add(replace(edit @notices, ""))
 }
 
-// Rolls back the sessions that the script left open, and saves every page, so that the next run
-// finds them just as this one left them.
-pub fn Runner.close_sessions(edit self) {
+pub fn Runner.roll_back_open_sessions(edit self) {
   for session in @database.engine.sessions.keys().sorted() {
     @roll_back(session)
     @reply(session, "rolled back, since the script ended")
   }
-
-  @database.save()
 }
 
 fn Runner.carry_out(edit self, statement: Statement) -> Text {

@@ -267,7 +267,7 @@ fn restart(take trial: Trial) -> Trial {
   Trial { runner, model, rng, commits_frozen, refusals, notices, notice_kinds } = take trial
   var stopping = runner, restarted_model = model
   freezes_automatically = stopping.freezes_automatically
-  _ = stopping.settle()
+  _ = stopping.settle(:lasting_changes)
   _ = take stopping
   restarted_model.restart()
   restarted = Runner(database.open("db"), freezes_automatically)
@@ -402,7 +402,7 @@ fn typed_line(name: Str, typed: Typed) -> Text {
 // Runs a statement that's typed alone, and returns the reply that's printed.
 fn Runner.answer(edit self, line: Str) -> Text {
   @run(script.parse(line) else panic("it's a statement"))
-  @settle()
+  @settle(:lasting_changes)
 }
 
 // What a restart mustn't change: the committed rows, the tables, the ages and the next number.
