@@ -490,13 +490,13 @@ pub fn Engine.horizon(self) -> Stamp {
 
 // Whether an open session needs the oldest outcome that's kept, so that no freeze can free a
 // number.
-pub spec fn Engine.is_blocked(self) -> Bool {
+pub spec fn Engine.session_needs_oldest_outcome(self) -> Bool {
   any _, transaction in @sessions { transaction.floor == @ledger.oldest }
 }
 
-// Whether this session is open, is behind the counter, and needs as old a number as any session
-// does.
-pub spec fn Engine.is_in_the_way(self, session: Str) -> Bool {
+// Whether this session holds freezing back: it's open, is behind the counter, and needs as old a
+// number as any session does.
+pub spec fn Engine.is_blocker(self, session: Str) -> Bool {
   @sessions.get(session) is some(blocker)
     and blocker.floor != @ledger.next()
     and every _, other in @sessions { @ledger.is_in_order(blocker.floor, other.floor) }

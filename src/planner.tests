@@ -19,14 +19,14 @@ fn commit_row(edit engine: Engine, table: Str, key: Str) {
 fn id(table: Int, page: Int) -> PageId { PageId { table, page } }
 
 test "pages are chosen by age, across tables, and young ones are left alone" {
-  var engine = two_tables(), holders = List<Text>()
+  var engine = two_tables(), planner = Planner()
   commit_row(edit engine, "u", "a")
   commit_row(edit engine, "t", "b")
   commit_row(edit engine, "u", "c")
-  expect due_pages(engine, edit holders) is none
+  expect planner.due_pages(engine) is none
 
   commit_row(edit engine, "t", "d")
-  expect due_pages(engine, edit holders) is some(pages) and pages == [id(1, 0), id(0, 0)]
+  expect planner.due_pages(engine) is some(pages) and pages == [id(1, 0), id(0, 0)]
   expect freezable_pages(engine) == [id(1, 0), id(0, 0), id(1, 1), id(0, 1)]
 }
 
@@ -43,20 +43,20 @@ test "equally old pages go by table, and then by number" {
 
 test "on a wider counter, freezing is still due at a quarter, and leaves the last eighth" {
   (bits, quarter) = each((5, 8), (8, 64))
-  var engine = two_tables(bits), holders = List<Text>()
+  var engine = two_tables(bits), planner = Planner()
   for count in 0..quarter {
-    expect due_pages(engine, edit holders) is none
+    expect planner.due_pages(engine) is none
     commit_row(edit engine, "t", "{count}")
   }
 
-  expect due_pages(engine, edit holders) is some(pages)
+  expect planner.due_pages(engine) is some(pages)
     and pages == List.filled_by(quarter / 2, page => id(0, page))
 }
 
 test "freezing when it's due keeps writers going" {
-  var engine = two_tables(), holders = List<Text>()
+  var engine = two_tables(), planner = Planner()
   for count in 0..100 {
-    if due_pages(engine, edit holders) is some(pages) { expect engine.freeze(pages).trimmed > 0 }
+    if planner.due_pages(engine) is some(pages) { expect engine.freeze(pages).trimmed > 0 }
     commit_row(edit engine, "t", "{count}")
     expect engine.ledger.headroom() >= 3
   }
@@ -79,7 +79,7 @@ test "a writer's pages are those where it created or deleted a version, if they 
 }
 
 test "the sessions with the oldest snapshot are the blockers" {
-  var engine = two_tables(), holders = List<Text>()
+  var engine = two_tables(), planner = Planner()
   engine.begin("bob")
   engine.begin("ann")
   expect blockers(engine).is_empty()
@@ -88,11 +88,11 @@ test "the sessions with the oldest snapshot are the blockers" {
   engine.begin("cat")
   for key in ["b", "c", "d"] { commit_row(edit engine, "t", key) }
   expect blockers(engine) == ["ann", "bob"]
-  expect due_pages(engine, edit holders) is none and freezable_pages(engine).is_empty()
+  expect planner.due_pages(engine) is none and freezable_pages(engine).is_empty()
 
   for name in ["ann", "bob"] { _ = engine.finish(name, false) }
   expect blockers(engine) == ["cat"]
-  expect due_pages(engine, edit holders) is some(pages) and pages == [id(0, 0)]
+  expect planner.due_pages(engine) is some(pages) and pages == [id(0, 0)]
 }
 
 // Each session begins, sees `stay` numbers given out, and commits. Every length is tried that
@@ -100,7 +100,7 @@ test "the sessions with the oldest snapshot are the blockers" {
 test "however long sessions overlap, a freeze lasts a tenth of the counter, or all the headroom" {
   set_time_limit(120s)
   run_as_written()
-  var engine = two_tables(each(6, 8)), holders = List<Text>()
+  var engine = two_tables(each(6, 8)), planner = Planner()
   ring = engine.ledger.ring
   sessions_write = each(true, false)
   stay = each(1..=(if sessions_write { ring.half / 2 } else { ring.capacity() }))
@@ -109,7 +109,7 @@ test "however long sessions overlap, a freeze lasts a tenth of the counter, or a
   for turn in 0..2 * ring.size() {
     if turn >= stay { _ = engine.finish("s{turn - stay}", true) }
     engine.begin("s{turn}")
-    if due_pages(engine, edit holders) is some(pages) {
+    if planner.due_pages(engine) is some(pages) {
       expect turn >= quiet_until
       _ = engine.freeze(pages)
       quiet_until = turn + min(ring.size() / 10, engine.ledger.headroom())
@@ -123,26 +123,26 @@ test "however long sessions overlap, a freeze lasts a tenth of the counter, or a
   }
 }
 
-test "a session that held freezing back no longer does once it has begun again" {
-  var engine = two_tables(8), holders = List<Text>()
+test "a session that postponed freezing no longer does once it has begun again" {
+  var engine = two_tables(8), planner = Planner()
   commit_row(edit engine, "t", "first")
   engine.begin("ann")
   for count in 0..63 { commit_row(edit engine, "t", "{count}") }
-  expect due_pages(engine, edit holders) is none
+  expect planner.due_pages(engine) is none
 
   _ = engine.finish("ann", true)
   engine.begin("ann")
-  expect due_pages(engine, edit holders) is some(pages) and pages.size == 32
+  expect planner.due_pages(engine) is some(pages) and pages.size == 32
 }
 
-test "freezing is put off until it can free 31 of 256 numbers, or there's no headroom" {
-  var engine = two_tables(8), holders = List<Text>()
+test "freezing is postponed until it can free 31 of 256 numbers, or there's no headroom" {
+  var engine = two_tables(8), planner = Planner()
   (freeable, due_at) = each((1, 127), (30, 127), (31, 64))
   for count in 0..due_at {
     if count == freeable { engine.begin("ann") }
-    expect due_pages(engine, edit holders) is none
+    expect planner.due_pages(engine) is none
     commit_row(edit engine, "t", "{count}")
   }
 
-  expect due_pages(engine, edit holders) is some(pages) and pages.size == freeable
+  expect planner.due_pages(engine) is some(pages) and pages.size == freeable
 }

@@ -7,7 +7,7 @@ import ./ring { Stamp }
 import ./tables { Table }
 import ./version { Version }
 
-// The headroom, what's in its way, and a line for each table and open session.
+// The headroom, the blockers, and a line for each table and open session.
 pub fn status(engine: Engine) -> Text {
   ledger = engine.ledger
   capacity = ledger.ring.capacity()

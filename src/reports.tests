@@ -22,7 +22,7 @@ fn busy_engine() -> Engine {
   engine
 }
 
-test "the status gives the headroom, and names the session in the way" {
+test "the status gives the headroom, and names the blocker" {
   expect status(busy_engine()) == """
     headroom: 4 of 7, or 5 after a freeze
     blocked by: ann, at 15 (age 2)

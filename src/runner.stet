@@ -2,7 +2,7 @@
 import ./ages { Threshold, least_age }
 import ./database { Database, SaveScope }
 import ./engine { Engine, Refusal }
-import ./planner
+import ./planner { Planner }
 import ./reports
 import ./ring { Stamp }
 import ./script { Access, NewAge, Statement, Step }
@@ -13,7 +13,7 @@ const unnamed = ""
 pub unique type Runner {
   database: Database,
   freezes_automatically: Bool,
-  holders: List<Text> = [],  // The sessions that were last found to hold automatic freezing back.
+  planner: Planner = Planner(),
   // Sessions that were rolled back by a refusal or by force, and that the script hasn't finished
   // yet. A script can't react to either, so the rest of such a transaction is refused.
   failed: Set<Text> = Set(),
@@ -90,8 +90,8 @@ pub fn Runner.run(edit self, statement: Statement) {
     Runner.carry_out never called
   }
 
-  // With automatic freezing, a writer is refused a number only while a session of the script is in
-  // the way. With a limit too, that's a protected one.
+  // With automatic freezing, a writer is refused a number only while a session of the script needs
+  // the oldest outcome. With a limit too, that's a protected one.
   claim before Runner.explain(runner, refusal) {
     if refusal is :out_of_numbers { runner.may_run_out() }
   }
@@ -241,7 +241,8 @@ fn Runner.access(edit self, session: Str, access: Access) -> Text {
 
   claim if fails Refusal.out_of_numbers { @database.engine.lacks_a_number_for(session) }
   claim if fails Refusal.out_of_numbers and @freezes_automatically {
-    @database.engine.is_blocked() and identical(@database.engine, old @database.engine)
+    @database.engine.session_needs_oldest_outcome()
+      and identical(@database.engine, old @database.engine)
   }
 
   match access {
@@ -310,10 +311,11 @@ fn Runner.freeze_if_due(edit self) {
   claim identical(@database.engine.sessions, old @database.engine.sessions)
   claim if succeeds and @freezes_automatically {
     @database.engine.ledger.headroom() > 0
-      or (@database.engine.is_blocked() and identical(@database.engine, old @database.engine))
+      or (@database.engine.session_needs_oldest_outcome()
+        and identical(@database.engine, old @database.engine))
   }
 
-  if @freezes_automatically and planner.due_pages(@database.engine, edit @holders) is some(pages) {
+  if @freezes_automatically and @planner.due_pages(@database.engine) is some(pages) {
     _ = @database.freeze(pages)
   }
 }

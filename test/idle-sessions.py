@@ -16,7 +16,7 @@ COMPANY = {
 }
 
 # The numbers that are burned before the first reader, after it, and after the rest. So all of them
-# hold freezing back, or put it off, or leave no headroom, or only the first is in the way.
+# postpone freezing, with 0 or 10 numbers to free or with no headroom, or else only the first does.
 BURNS = [(0, 0, 64), (10, 0, 64), (0, 0, 126), (0, 64, 0)]
 
 
