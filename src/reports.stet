@@ -1,11 +1,87 @@
-// The replies to `status` and `pages`, to a freeze and to a change of the ages.
-import ./ages { Ages }
-import ./engine { Engine, Freeze }
+// The words of every reply, and of the lines that warn or end a session.
+import ./ages { Ages, least_age }
+import ./engine { Engine, Freeze, Refusal }
 import ./ledger { Ledger }
 import ./planner
 import ./ring { Stamp }
 import ./tables { Table }
 import ./version { Version }
+
+// Reading and writing.
+
+pub fn created(table: Str) -> Text { "created {table}" }
+
+pub fn put(key: Str) -> Text { "put {key}" }
+
+pub fn deleted(key: Str) -> Text { "deleted {key}" }
+
+pub fn row(key: Str, value: Str) -> Text { "{key} = {value}" }
+
+pub fn no_row(key: Str) -> Text { "no row {key}" }
+
+pub fn scanned(table: Str, rows: [(Text, Text)]) -> Text {
+  var reply = "{rows.size.with_noun("row", "rows")} in {table}"
+  for (key, value) in rows { reply.add("\n  {key} = {value}") }
+  reply
+}
+
+pub fn burned(count: Int) -> Text { "burned {count}" }
+
+// Transactions. One that wrote nothing has no number.
+
+pub const began = "began"
+
+pub fn committed(number: Stamp?) -> Text { "committed{as_number(number)}" }
+
+pub fn rolled_back(number: Stamp?) -> Text { "rolled back{as_number(number)}" }
+
+fn as_number(number: Stamp?) -> Text {
+  if number is some(stamp) { " as {stamp}" } else { ", with nothing written" }
+}
+
+// The reply to a write that was a transaction of its own.
+pub fn committed_alone(reply: Str, number: Stamp) -> Text { "{reply}, committed as {number}" }
+
+pub fn committed_frozen(number: Stamp, done: Freeze, ledger: Ledger) -> Text {
+  "{committed(number)}; {freeze_summary(done, ledger)}"
+}
+
+pub const left_open = "rolled back, since the script ended"
+
+pub fn warning(session: Str, age: Int) -> Text { "{session}: warning: age {age}" }
+
+pub fn ended(session: Str, age: Int) -> Text { "{session}: ended at age {age}; rolled back" }
+
+// Refusals.
+
+pub fn refused(refusal: Refusal, engine: Engine) -> Text { "refused: {reason(refusal, engine)}" }
+
+fn reason(refusal: Refusal, engine: Engine) -> Text {
+  match refusal {
+    :no_such_table => "no such table"
+    :table_exists => "the table exists"
+    :not_open => "no transaction is open"
+    :already_open => "a transaction is open already"
+    :conflict => "a concurrent transaction wrote this key"
+    :protected => "a protected session can't write"
+    :bad_age => "the age must be from {least_age} to {engine.ledger.ring.capacity()}"
+    :out_of_numbers if engine.horizon() == engine.ledger.oldest =>
+      "out of transaction numbers, and freezing is blocked by {planner.blockers(engine).join(", ")}"
+    :out_of_numbers => "out of transaction numbers until the next freeze"
+  }
+}
+
+pub fn with_rollback(refusal_reply: Str) -> Text { "{refusal_reply}; rolled back" }
+
+pub fn burn_cut_short(done: Int, wanted: Int, refusal_reply: Str) -> Text {
+  "burned {done} of {wanted}, then {refusal_reply}"
+}
+
+// The replies in a transaction that was aborted: to its `rollback`, and to anything else.
+pub const rollback_after_abort = "rolled back"
+pub const refused_after_abort = "refused: the transaction was rolled back"
+
+// The state of the database.
 
 // The headroom, the blockers, and a line for each table and open session.
 pub fn status(engine: Engine) -> Text {

@@ -1,11 +1,11 @@
-// Runs statements on a database, and words the replies.
-import ./ages { Threshold, least_age }
+// Runs statements on a database, and keeps their replies until they may be printed.
+import ./ages { Threshold }
 import ./database { Database, SaveScope }
 import ./engine { Engine, Refusal }
 import ./planner { Planner }
 import ./reports
-import ./ring { Stamp }
 import ./script { Access, NewAge, Statement, Step }
+import ./supervisor { Supervisor, has_reached_limit, roll_back }
 
 // A statement that's outside any session runs in this one. No script can name it.
 const unnamed = ""
@@ -14,11 +14,8 @@ pub unique type Runner {
   database: Database,
   freezes_automatically: Bool,
   planner: Planner = Planner(),
-  // Sessions that were rolled back by a refusal or by force, and that the script hasn't finished
-  // yet. A script can't react to either, so the rest of such a transaction is refused.
-  failed: Set<Text> = Set(),
+  supervisor: Supervisor = Supervisor(),
   pub readonly replies: Text = "",  // These are held back until their work is durable.
-  notices: Text = "",  // The check's lines, which wait for the reply to their statement.
   pub readonly has_refused: Bool = false,
 }
 
@@ -27,28 +24,22 @@ pub spec fn Runner.is_between_statements(self) -> Bool {
   not @database.engine.sessions.has(unnamed)
 }
 
-// Whether the unnamed session has a number. If not, rolling it back changes nobody's age.
-spec fn Runner.is_unnamed_writing(self) -> Bool {
-  @database.engine.sessions.get(unnamed) is some(transaction) and transaction.number is not none
-}
-
 // Whether rule 6 of NOTES.md lets a writer be refused a number now.
-spec fn Runner.may_run_out(self) -> Bool {
-  engine = @database.engine
+spec fn may_run_out(engine: Engine, freezes_automatically: Bool) -> Bool {
   engine.ledger.headroom() == 0
-    and (not @freezes_automatically or any name, transaction in engine.sessions {
+    and (not freezes_automatically or any name, transaction in engine.sessions {
       name != unnamed
         and transaction.floor == engine.ledger.oldest
         and (engine.ages.limit is none or transaction.is_protected)
     })
 }
 
-// Whether rule 7 of NOTES.md lets the limit end this session.
-spec fn has_reached_limit(engine: Engine, session: Str) -> Bool {
-  engine.sessions.get(session) is some(transaction)
-    and not transaction.is_protected
-    and engine.ages.limit is some(limit)
-    and engine.ledger.age(transaction.floor) >= limit
+// Whether that's so, and stays so as the refusal rolls the unnamed session back. If that session
+// has no number, rolling it back changes nobody's age.
+spec fn Runner.may_refuse_a_number(self) -> Bool {
+  engine = @database.engine
+  may_run_out(engine, @freezes_automatically)
+    and if engine.sessions.get(unnamed) is some(transaction) { transaction.number is none }
 }
 
 spec fn is_named_by(statement: Statement, session: Str) -> Bool {
@@ -85,33 +76,33 @@ pub fn Runner.run(edit self, statement: Statement) {
     session == unnamed or is_named_by(statement, session) or has_reached_limit(engine, session)
   }
 
-  // Nothing is read or written for a transaction that was ended or refused.
-  claim if statement is :in_session(name, _) and (old @failed).has(name) {
+  // Nothing is read or written for a transaction that was aborted.
+  claim if statement is :in_session(name, _) and (old @supervisor).aborted.has(name) {
     Runner.carry_out never called
   }
 
   // With automatic freezing, a writer is refused a number only while a session of the script needs
   // the oldest outcome. With a limit too, that's a protected one.
-  claim before Runner.explain(runner, refusal) {
-    if refusal is :out_of_numbers { runner.may_run_out() }
+  claim before reports.refused(refusal, engine) {
+    if refusal is :out_of_numbers { may_run_out(engine, old @freezes_automatically) }
   }
 
   session = if statement is :in_session(name, _) { name } else { unnamed }
-  if statement is :in_session(_, step) and @failed.has(session) {
-    @run_in_failed(session, step)
+  if statement is :in_session(_, step) and @supervisor.aborted.has(session) {
+    @run_in_aborted(session, step)
   } else {
     reply = @carry_out(statement) catch Refusal(refusal) { @refuse(session, refusal) }
     @reply(session, reply)
   }
 
-  @check_ages()
-  @replies.add(replace(edit @notices, ""))
+  @supervisor.check_ages(edit @database.engine)
+  @replies.add(@supervisor.take_notices())
 }
 
 pub fn Runner.roll_back_open_sessions(edit self) {
   for session in @database.engine.sessions.keys().sorted() {
-    @roll_back(session)
-    @reply(session, "rolled back, since the script ended")
+    roll_back(session, edit @database.engine)
+    @reply(session, reports.left_open)
   }
 }
 
@@ -119,13 +110,13 @@ fn Runner.carry_out(edit self, statement: Statement) -> Text {
   proved require @is_between_statements() and statement.has_proper_name()
   proved require @database.engine.is_checked
   claim if succeeds { @is_between_statements() }
-  claim if fails Refusal.out_of_numbers { @may_run_out() and not @is_unnamed_writing() }
+  claim if fails Refusal.out_of_numbers { @may_refuse_a_number() }
   claim before Engine.finish(engine, session, _) {
     session == unnamed or is_named_by(statement, session) or has_reached_limit(engine, session)
   }
 
-  claim before Runner.explain(runner, refusal) {
-    if refusal is :out_of_numbers { runner.may_run_out() }
+  claim before reports.refused(refusal, engine) {
+    if refusal is :out_of_numbers { may_run_out(engine, old @freezes_automatically) }
   }
 
   match statement {
@@ -134,14 +125,14 @@ fn Runner.carry_out(edit self, statement: Statement) -> Text {
       @database.engine.begin(unnamed)
       reply = @access(unnamed, access)
       if @database.engine.finish(unnamed, true) is some(stamp) {
-        "{reply}, committed as {stamp}"
+        reports.committed_alone(reply, stamp)
       } else {
         reply
       }
     }
     :create(table) => {
       @database.engine.create_table(table)
-      "created {table}"
+      reports.created(table)
     }
     :burn(count) => @burn(count)
     :freeze(max_pages) => @freeze(max_pages)
@@ -152,7 +143,7 @@ fn Runner.carry_out(edit self, statement: Statement) -> Text {
     }
     :end(session) => {
       if not @database.engine.sessions.has(session) { fail Refusal.not_open }
-      @end(session)
+      @supervisor.end(session, edit @database.engine)
     }
     :set_age(threshold, age) => @set_age(threshold, age)
   }
@@ -162,11 +153,11 @@ fn Runner.take_step(edit self, session: Str, step: Step) -> Text {
   match step {
     :begin | :begin_protected => {
       @database.engine.begin(session, is_protected: step is :begin_protected)
-      "began"
+      reports.began
     }
-    :commit => ending("committed", @database.engine.finish(session, true))
+    :commit => reports.committed(@database.engine.finish(session, true))
     :commit_frozen => @commit_frozen(session)
-    :rollback => ending("rolled back", @database.engine.finish(session, false))
+    :rollback => reports.rolled_back(@database.engine.finish(session, false))
     :access(access) => @access(session, access)
   }
 }
@@ -222,15 +213,9 @@ fn Runner.commit_frozen(edit self, session: Str) -> Text {
     }
   }
 
-  number = @database.engine.finish(session, true)
-  reply = ending("committed", number)
-  stamp = number else return reply
+  stamp = @database.engine.finish(session, true) else return reports.committed(none)
   done = @database.freeze(planner.pages_written_by(stamp, @database.engine))
-  "{reply}; {reports.freeze_summary(done, @database.engine.ledger)}"
-}
-
-fn ending(verb: Str, number: Stamp?) -> Text {
-  if number is some(stamp) { "{verb} as {stamp}" } else { "{verb}, with nothing written" }
+  reports.committed_frozen(stamp, done, @database.engine.ledger)
 }
 
 fn Runner.access(edit self, session: Str, access: Access) -> Text {
@@ -247,24 +232,19 @@ fn Runner.access(edit self, session: Str, access: Access) -> Text {
 
   match access {
     :get(table, key) => {
-      value = @database.engine.get(session, table, key) else return "no row {key}"
-      "{key} = {value}"
+      value = @database.engine.get(session, table, key) else return reports.no_row(key)
+      reports.row(key, value)
     }
-    :scan(table) => {
-      rows = @database.engine.scan(session, table)
-      var reply = "{rows.size.with_noun("row", "rows")} in {table}"
-      for (key, value) in rows { reply.add("\n  {key} = {value}") }
-      reply
-    }
+    :scan(table) => reports.scanned(table, @database.engine.scan(session, table))
     :put(table, key, value) => {
       @freeze_if_due()
       _ = @database.engine.write(session, table, key, value)
-      "put {key}"
+      reports.put(key)
     }
     :delete(table, key) => {
       @freeze_if_due()
       had_row = @database.engine.write(session, table, key, none)
-      if had_row { "deleted {key}" } else { "no row {key}" }
+      if had_row { reports.deleted(key) } else { reports.no_row(key) }
     }
   }
 }
@@ -278,8 +258,8 @@ fn Runner.burn(edit self, count: Int) -> Text {
     session == unnamed or has_reached_limit(engine, session)
   }
 
-  claim before Runner.explain(runner, refusal) {
-    if refusal is :out_of_numbers { runner.may_run_out() }
+  claim before reports.refused(refusal, engine) {
+    if refusal is :out_of_numbers { may_run_out(engine, old @freezes_automatically) }
   }
 
   for burned in 0..count {
@@ -288,20 +268,20 @@ fn Runner.burn(edit self, count: Int) -> Text {
     @database.engine.begin(unnamed)
     @freeze_if_due()
     _ = @database.engine.writer_number(unnamed) catch refusal {
-      prove if refusal is :out_of_numbers { @may_run_out() and not @is_unnamed_writing() }
-      return "burned {burned} of {count}, then {@refuse(unnamed, refusal)}"
+      prove if refusal is :out_of_numbers { @may_refuse_a_number() }
+      return reports.burn_cut_short(burned, count, @refuse(unnamed, refusal))
     }
 
     _ = @database.engine.finish(unnamed, true)
-    @check_ages()
+    @supervisor.check_ages(edit @database.engine)
   }
 
-  "burned {count}"
+  reports.burned(count)
 }
 
 fn Runner.freeze(edit self, max_pages: Int?) -> Text {
   var pages = planner.freezable_pages(@database.engine)
-  if max_pages is some(limit) { pages.truncate(limit) }
+  if max_pages is some(count) { pages.truncate(count) }
   done = @database.freeze(pages)
   reports.freeze_summary(done, @database.engine.ledger)
 }
@@ -332,105 +312,33 @@ fn Runner.set_age(edit self, threshold: Threshold, new_age: NewAge) -> Text {
   reports.ages_summary(ages)
 }
 
-// Ends or warns each session that's old enough when its turn comes. A session's age never depends
-// on one that began later, so each round goes on from where the last one stopped.
-fn Runner.check_ages(edit self) {
-  claim @database.engine.is_checked and @freezes_automatically == old @freezes_automatically
-  claim every name, _ in @database.engine.sessions { (old @database.engine).sessions.has(name) }
-  claim before Engine.finish(engine, session, _) { has_reached_limit(engine, session) }
-
-  loop {
-    due = @database.engine.due_sessions()
-    if due.is_empty() { break }
-    for session in due { @check_age(session) }
-  }
-
-  @database.engine.mark_checked()
-}
-
-fn Runner.check_age(edit self, session: Str) {
-  engine = @database.engine
-  transaction = engine.sessions[session]
-  if engine.ages.ends(transaction, engine.ledger) {
-    line = @end(session)
-    @notices.add("{line}\n")
-  } else if engine.ages.warns(transaction, engine.ledger) {
-    @notices.add("{session}: warning: age {transaction.age(engine.ledger)}\n")
-    @database.engine.mark_warned(session)
-  }
-}
-
-// Rolls back a session by force, and returns the line that says so.
-fn Runner.end(edit self, session: Str) -> Text {
-  claim not @database.engine.sessions.has(session) and @failed.has(session)
-
-  // It leaves no write behind, and every other session stays open and sees what it saw.
-  claim @database.engine.has_same_commits(old @database.engine)
-  claim every name, _ in (old @database.engine).sessions {
-    name == session
-      or (@database.engine.sessions.has(name)
-        and @database.engine.looks_the_same_to(name, old @database.engine))
-  }
-
-  engine = @database.engine
-  age = engine.sessions[session].age(engine.ledger)
-  @roll_back(session)
-  _ = @failed.add(session)
-  "{session}: ended at age {age}; rolled back"
-}
-
-// Rolls back the session's transaction, if it has one, and returns the reply.
+// Aborts the session's transaction, if it has one, and returns the reply.
 fn Runner.refuse(edit self, session: Str, refusal: Refusal) -> Text {
-  claim before Runner.explain(runner, explained) {
-    explained == refusal
-      and if (old self).may_run_out() and not (old self).is_unnamed_writing() {
-        runner.may_run_out()
-      }
+  claim before reports.refused(reported, engine) {
+    reported == refusal
+      and if (old self).may_refuse_a_number() { may_run_out(engine, old @freezes_automatically) }
   }
 
   @has_refused = true
 
   // The unnamed session ends first, so that it isn't listed as a blocker. Any other may be one.
-  if @database.engine.sessions.has(unnamed) { @roll_back(unnamed) }
-  reply = "refused: {@explain(refusal)}"
+  if @database.engine.sessions.has(unnamed) { roll_back(unnamed, edit @database.engine) }
+  reply = reports.refused(refusal, @database.engine)
   if not @database.engine.sessions.has(session) { return reply }
 
-  @roll_back(session)
-  _ = @failed.add(session)
-  "{reply}; rolled back"
+  @supervisor.abort(session, edit @database.engine)
+  reports.with_rollback(reply)
 }
 
-fn Runner.explain(self, refusal: Refusal) -> Text {
-  match refusal {
-    :no_such_table => "no such table"
-    :table_exists => "the table exists"
-    :not_open => "no transaction is open"
-    :already_open => "a transaction is open already"
-    :conflict => "a concurrent transaction wrote this key"
-    :protected => "a protected session can't write"
-    :bad_age => "the age must be from {least_age} to {@database.engine.ledger.ring.capacity()}"
-    :out_of_numbers => {
-      engine = @database.engine
-      if engine.horizon() == engine.ledger.oldest {
-        "out of transaction numbers, and freezing is blocked by {planner.blockers(engine).join(", ")}"
-      } else {
-        "out of transaction numbers until the next freeze"
-      }
-    }
+// The rest of an aborted transaction is refused, unless it's a rollback.
+fn Runner.run_in_aborted(edit self, session: Str, step: Step) {
+  if step is :commit | :commit_frozen | :rollback { @supervisor.forget(session) }
+  if step is :rollback {
+    @reply(session, reports.rollback_after_abort)
+  } else {
+    @has_refused = true
+    @reply(session, reports.refused_after_abort)
   }
-}
-
-fn Runner.run_in_failed(edit self, session: Str, step: Step) {
-  if step is :commit | :commit_frozen | :rollback { _ = @failed.swap_remove(session) }
-  if step is not :rollback { @has_refused = true }
-  @reply(
-    session,
-    if step is :rollback { "rolled back" } else { "refused: the transaction was rolled back" },
-  )
-}
-
-fn Runner.roll_back(edit self, session: Str) {
-  _ = @database.engine.finish(session, false) catch _ { panic("the session is open") }
 }
 
 fn Runner.reply(edit self, session: Str, text: Str) {
