@@ -16,7 +16,7 @@
 import bytes { Anywhere, Bytes }
 import file_changes
 import io
-import ./engine { Engine, Freeze, PageId }
+import ./engine { Engine, FreezeCounts, PageId }
 import ./formats { Catalog, CatalogEntry, Outcomes, SavedPage }
 import ./ledger { Ledger }
 import ./page { Page }
@@ -136,10 +136,10 @@ fn read_engine(folder: io.Folder, catalog: Catalog, outcomes: Outcomes) -> Engin
   if not catalog.ages.fits(ring) { fail Problem.damaged("catalog") }
 
   var tables = List<Table>()
-  for table_number, entry in catalog.tables {
+  for table_index, entry in catalog.tables {
     var pages = List<Page>()
-    for number in 0..entry.page_count {
-      pages.push(read_page(folder, "pages/{page_name(table_number, number)}", edit ledger))
+    for page_index in 0..entry.page_count {
+      pages.push(read_page(folder, "pages/{page_name(table_index, page_index)}", edit ledger))
     }
 
     restored = Table.restore(entry.name, catalog.page_rows, pages, ledger)
@@ -247,11 +247,12 @@ fn Database.is_new_commit(self, stamp: Stamp) -> Bool {
 spec fn Database.is_enough_for(self, scope: SaveScope, chosen: [PageId]) -> Bool {
   ledger = @engine.ledger
   every at, table in @engine.tables {
-    every number, page in table.pages {
-      if table.unsaved_pages.has(number) and not chosen.has(PageId { table: at, page: number }) {
+    every page_index, page in table.pages {
+      if table.unsaved_pages.has(page_index)
+          and not chosen.has(PageId { table: at, page: page_index }) {
         scope is :lasting_changes
           and @catalog.tables.get(at) is some(entry)
-          and number < entry.page_count
+          and page_index < entry.page_count
           and @outcomes.oldest == ledger.oldest
           and every stamp: Stamp {
             if page.has_stamp(stamp) and ledger.holds(stamp) and ledger.is_committed(stamp) {
@@ -264,7 +265,7 @@ spec fn Database.is_enough_for(self, scope: SaveScope, chosen: [PageId]) -> Bool
 }
 
 // Freezes these pages and trims the outcomes, durably.
-pub fn Database.freeze(edit self, pages: [PageId]) -> Freeze {
+pub fn Database.freeze(edit self, pages: [PageId]) -> FreezeCounts {
   // A frozen row is committed whatever the outcomes say. So its commit has to be on disk already,
   // or a kill could keep the frozen part of a transaction and lose the rest.
   claim before Engine.freeze(_, _) { Database.save(scope: :everything) returned _ }
@@ -305,12 +306,14 @@ pub fn Database.freeze(edit self, pages: [PageId]) -> Freeze {
 
 fn Database.unsaved_pages(self) -> List<PageId> {
   claim every at, table in @engine.tables {
-    every number in table.unsaved_pages { result.has(PageId { table: at, page: number }) }
+    every page_index in table.unsaved_pages { result.has(PageId { table: at, page: page_index }) }
   }
 
   var ids = List<PageId>()
-  for table_number, table in @engine.tables {
-    for number in table.unsaved_pages { ids.push(PageId { table: table_number, page: number }) }
+  for table_index, table in @engine.tables {
+    for page_index in table.unsaved_pages {
+      ids.push(PageId { table: table_index, page: page_index })
+    }
   }
 
   ids

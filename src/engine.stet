@@ -1,6 +1,7 @@
 // The database in memory: its tables, its ledger and its open sessions. It uses no files.
 //
-// A call that's refused changes nothing.
+// A call that's refused changes nothing. A *number* is always a transaction's, while a table or a
+// page has an *index* in its list.
 import ./ages { Ages }
 import ./ledger { Ledger }
 import ./page { Page }
@@ -24,8 +25,9 @@ pub type Refusal =
 
 pub data PageId { table: Int, page: Int }
 
-// What a freeze did, as counts of pages, of row versions and of outcomes.
-pub data Freeze { pages: Int = 0, frozen: Int = 0, removed: Int = 0, trimmed: Int = 0 }
+// What a freeze reports: the pages that it changed, the versions that it froze and removed, and the
+// outcomes that it trimmed.
+pub data FreezeCounts { pages: Int = 0, frozen: Int = 0, removed: Int = 0, trimmed: Int = 0 }
 
 pub type Engine {
   pub readonly ledger: Ledger,
@@ -55,7 +57,7 @@ pub type Engine {
   }
 
   // A session needs outcomes from the oldest writer that it lists, which hasn't been rolled back.
-  claim every _, transaction in @sessions { transaction.is_in_order(@ledger.ring) }
+  claim every _, transaction in @sessions { transaction.running_descends_to_floor(@ledger.ring) }
   claim every _, transaction in @sessions { transaction.needs_its_floor(@ledger) }
 
   // A protected session never writes.
@@ -189,7 +191,7 @@ pub fn Engine.set_ages(edit self, ages: Ages) {
   @is_checked = false
 }
 
-pub fn Engine.table_number(self, name: Str) -> Int {
+pub fn Engine.table_index(self, name: Str) -> Int {
   claim succeeds == @tables.any(table => table.name == name)
   claim if succeeds { @tables[result].name == name }
 
@@ -346,28 +348,28 @@ spec fn Engine.can_read(self, session: Str, table_name: Str) -> Bool {
 pub fn Engine.get(self, session: Str, table_name: Str, key: Str) -> Text? {
   claim succeeds == @can_read(session, table_name)
   claim if succeeds and result is some(value) {
-    @table_number(table_name) returns target and any place: Place {
-      seen_row(@tables[target].slot(place), @sessions[session], @ledger) is some(row)
+    @table_index(table_name) returns table_index and any place: Place {
+      seen_row(@tables[table_index].slot(place), @sessions[session], @ledger) is some(row)
         and row.0 == key
         and row.1 == value
     }
   }
 
   reader = @transaction(session)
-  table = @tables[@table_number(table_name)]
+  table = @tables[@table_index(table_name)]
   table.version_at(try table.find(key, reader, @ledger)).value
 }
 
 pub fn Engine.scan(self, session: Str, table_name: Str) -> List<(Text, Text)> {
   claim succeeds == @can_read(session, table_name)
   claim if succeeds {
-    @table_number(table_name) returns target and every row: (Text, Text) {
-      result.has(row) == @tables[target].shows(row, @sessions[session], @ledger)
+    @table_index(table_name) returns table_index and every row: (Text, Text) {
+      result.has(row) == @tables[table_index].shows(row, @sessions[session], @ledger)
     }
   }
 
   reader = @transaction(session)
-  @tables[@table_number(table_name)].scan(reader, @ledger)
+  @tables[@table_index(table_name)].scan(reader, @ledger)
 }
 
 // Sets the key's value, or deletes its row if `value` is none. Returns whether it had a row.
@@ -396,17 +398,17 @@ pub fn Engine.write(edit self, session: Str, table_name: Str, key: Str, value: S
 
   // The writer stops seeing the row that it had, and sees the value that it put.
   claim if succeeds and result {
-    @table_number(table_name) returns target and any place: Place {
-      seen_row((old @tables)[target].slot(place), (old @sessions)[session], old @ledger)
+    @table_index(table_name) returns table_index and any place: Place {
+      seen_row((old @tables)[table_index].slot(place), (old @sessions)[session], old @ledger)
           is some(row)
         and row.0 == key
-        and seen_row(@tables[target].slot(place), @sessions[session], @ledger) is none
+        and seen_row(@tables[table_index].slot(place), @sessions[session], @ledger) is none
     }
   }
 
   claim if succeeds and value is some(text) {
-    @table_number(table_name) returns target and any place: Place {
-      seen_row(@tables[target].slot(place), @sessions[session], @ledger) is some(row)
+    @table_index(table_name) returns table_index and any place: Place {
+      seen_row(@tables[table_index].slot(place), @sessions[session], @ledger) is some(row)
         and row.0 == key
         and row.1 == text
     }
@@ -414,25 +416,26 @@ pub fn Engine.write(edit self, session: Str, table_name: Str, key: Str, value: S
 
   writer = @transaction(session)
   if writer.is_protected { fail Refusal.protected }
-  number = @table_number(table_name)
-  current = @tables[number].find(key, writer, @ledger)
+  table_index = @table_index(table_name)
+  current = @tables[table_index].find(key, writer, @ledger)
   if current is none and value is none { return false }
-  if @tables[number].has_conflict(key, writer, @ledger) { fail Refusal.conflict }
+  if @tables[table_index].has_conflict(key, writer, @ledger) { fail Refusal.conflict }
 
   stamp = @writer_number(session)
   spec numbered = self
   prove if current is some(place) {
-    @tables[number].slot(place) is some(version)
+    @tables[table_index].slot(place) is some(version)
       and version.key == key
       and version.is_free_to_delete(@ledger)
   }
 
-  edit table = @tables[number]
+  edit table = @tables[table_index]
   if current is some(place) { table.mark_deleted(place, stamp, @ledger) }
   if value is some(text) { table.insert(key, text, stamp, @ledger) }
   prove every id: SlotId {
     @slot(id) == numbered.slot(id)
-      or (id.table == number and is_written_form(@slot(id), numbered.slot(id), key, stamp, @ledger))
+      or (id.table == table_index
+        and is_written_form(@slot(id), numbered.slot(id), key, stamp, @ledger))
   }
 
   prove every id: SlotId { @committed_at(id) == numbered.committed_at(id) }
@@ -525,19 +528,19 @@ fn Engine.oldest_needed(self) -> Stamp {
   claim @is_past_all_that_is_free(result)
 
   var oldest = @horizon()
-  for table_number, table in @tables {
+  for table_index, table in @tables {
     invariant @is_safe_horizon(oldest) and @is_past_all_that_is_free(oldest)
-    invariant every done in @tables[..table_number] {
+    invariant every done in @tables[..table_index] {
       every page in done.pages { page.is_clear_before(oldest, @ledger) }
     }
 
-    for number, page in table.pages {
+    for page_index, page in table.pages {
       invariant @is_safe_horizon(oldest) and @is_past_all_that_is_free(oldest)
-      invariant every done in @tables[..table_number] {
+      invariant every done in @tables[..table_index] {
         every other in done.pages { other.is_clear_before(oldest, @ledger) }
       }
 
-      invariant every done in table.pages[..number] { done.is_clear_before(oldest, @ledger) }
+      invariant every done in table.pages[..page_index] { done.is_clear_before(oldest, @ledger) }
 
       if page.oldest is some(stamp) { oldest = @ledger.ring.older(oldest, stamp) }
     }
@@ -552,24 +555,25 @@ pub spec fn Engine.is_freed_by(self, cutoff: Stamp, pages: [PageId]) -> Bool {
 }
 
 pub spec fn Engine.has_only_these_before(self, cutoff: Stamp, pages: [PageId]) -> Bool {
-  every table_number, table in @tables {
-    every number, page in table.pages {
+  every table_index, table in @tables {
+    every page_index, page in table.pages {
       page.is_clear_before(cutoff, @ledger)
-        or pages.has(PageId { table: table_number, page: number })
+        or pages.has(PageId { table: table_index, page: page_index })
     }
   }
 }
 
 // Whether only these pages differ from `was`, and they have no stamps left if no session is open.
 pub spec fn Engine.has_frozen_just(self, pages: [PageId], was: Engine) -> Bool {
-  @tables.size == was.tables.size and every table_number, table in @tables {
-    table.pages.size == was.tables[table_number].pages.size and every number, page in table.pages {
-      if pages.has(PageId { table: table_number, page: number }) {
-        page.oldest is none or not was.sessions.is_empty()
-      } else {
-        page == was.tables[table_number].pages[number]
+  @tables.size == was.tables.size and every table_index, table in @tables {
+    table.pages.size == was.tables[table_index].pages.size
+      and every page_index, page in table.pages {
+        if pages.has(PageId { table: table_index, page: page_index }) {
+          page.oldest is none or not was.sessions.is_empty()
+        } else {
+          page == was.tables[table_index].pages[page_index]
+        }
       }
-    }
   }
 }
 
@@ -593,7 +597,7 @@ pub spec fn Engine.differs_in_just(self, pages: [PageId], was: Engine) -> Bool {
 }
 
 // Whether `done` counts the versions and the outcomes that have changed since `was`.
-pub spec fn Engine.is_counted_by(self, done: Freeze, was: Engine) -> Bool {
+pub spec fn Engine.is_counted_by(self, done: FreezeCounts, was: Engine) -> Bool {
   done.frozen == count_in_first(was.tables.size, @tables, was.tables, :frozen)
     and done.removed == count_in_first(was.tables.size, @tables, was.tables, :removed)
     and done.trimmed == was.ledger.committed.size - @ledger.committed.size
@@ -604,15 +608,15 @@ spec fn count_in_first(table_count: Int, now: [Table], was: [Table], fate: Fate)
   range_list(0, table_count).sum(at => count_in(at, now, was, fate))
 }
 
-spec fn count_in(number: Int, now: [Table], was: [Table], fate: Fate) -> Int {
-  table = now.get(number) else return 0
-  before = was.get(number) else return 0
+spec fn count_in(table_index: Int, now: [Table], was: [Table], fate: Fate) -> Int {
+  table = now.get(table_index) else return 0
+  before = was.get(table_index) else return 0
   count_since(table.pages, before.pages, fate)
 }
 
 // Freezes these pages up to the horizon, and then trims the outcomes that nothing needs any more.
 // Any choice of pages is safe. A poor one just frees fewer numbers.
-pub fn Engine.freeze(edit self, pages: [PageId]) -> Freeze {
+pub fn Engine.freeze(edit self, pages: [PageId]) -> FreezeCounts {
   // A row is frozen only when every open snapshot sees its creation.
   claim every id: SlotId {
     if (old self).slot(id) is some(was)
@@ -651,23 +655,23 @@ pub fn Engine.freeze(edit self, pages: [PageId]) -> Freeze {
   }
 
   horizon = @horizon()
-  var done = Freeze { pages: pages.size }
-  for number, edit table in @tables {
-    invariant done.frozen == count_in_first(number, @tables, old @tables, :frozen)
-    invariant done.removed == count_in_first(number, @tables, old @tables, :removed)
+  var done = FreezeCounts { pages: pages.size }
+  for table_index, edit table in @tables {
+    invariant done.frozen == count_in_first(table_index, @tables, old @tables, :frozen)
+    invariant done.removed == count_in_first(table_index, @tables, old @tables, :removed)
 
     sweep =
-      table.freeze(pages.filter(id => id.table == number).map(id => id.page), horizon, @ledger)
-    done.frozen += sweep.frozen
-    done.removed += sweep.removed.size
+      table.freeze(pages.filter(id => id.table == table_index).map(id => id.page), horizon, @ledger)
+    done.frozen += sweep.frozen_count
+    done.removed += sweep.removed_keys.size
   }
 
-  prove every table_number, table in @tables {
-    every number, page in table.pages {
-      if pages.has(PageId { table: table_number, page: number }) {
+  prove every table_index, table in @tables {
+    every page_index, page in table.pages {
+      if pages.has(PageId { table: table_index, page: page_index }) {
         page.is_clear_before(horizon, @ledger)
       } else {
-        page == (old @tables)[table_number].pages[number]
+        page == (old @tables)[table_index].pages[page_index]
       }
     }
   }

@@ -88,8 +88,8 @@ test "names are checked" {
   expect engine.finish("bob", true) fails :not_open
 }
 
-fn Engine.freeze_pages(edit self, numbers: [Int]) -> Freeze {
-  @freeze(numbers.map(page => PageId { table: 0, page }))
+fn Engine.freeze_pages(edit self, page_indexes: [Int]) -> FreezeCounts {
+  @freeze(page_indexes.map(page => PageId { table: 0, page }))
 }
 
 test "a frozen row outlives many turns of the counter, and dead ones give up their slots" {
@@ -110,11 +110,11 @@ test "a row isn't frozen or removed while an open snapshot could tell" {
   engine.begin("ann")
   engine.commit_write("a", "2")
 
-  expect engine.freeze_pages([0]) == Freeze { pages: 1, frozen: 1, trimmed: 1 }
+  expect engine.freeze_pages([0]) == FreezeCounts { pages: 1, frozen: 1, trimmed: 1 }
   expect engine.seen_by("ann") == "a=1" and engine.latest() == "a=2"
 
   _ = engine.finish("ann", true)
-  expect engine.freeze_pages([0]) == Freeze { pages: 1, frozen: 1, removed: 1, trimmed: 1 }
+  expect engine.freeze_pages([0]) == FreezeCounts { pages: 1, frozen: 1, removed: 1, trimmed: 1 }
   expect engine.latest() == "a=2"
 }
 
@@ -132,7 +132,7 @@ test "work that was rolled back stays undone when its number commits on a later 
   _ = engine.write("ann", "t", "kept", none)
   _ = engine.write("ann", "t", "undone", "1")
   _ = engine.finish("ann", false)
-  expect engine.freeze_pages([0]) == Freeze { pages: 1, frozen: 1, removed: 1, trimmed: 2 }
+  expect engine.freeze_pages([0]) == FreezeCounts { pages: 1, frozen: 1, removed: 1, trimmed: 2 }
 
   for _ in 0..20 {
     engine.begin("idle")

@@ -96,8 +96,9 @@ pub fn Page.mark_deleted(edit self, slot: Int, deleter: Stamp, ledger: Ledger) {
   }
 }
 
-// What freezing did: how many versions it froze, and the key of each dead one that it removed.
-pub data Sweep { frozen: Int = 0, removed: List<Text> = [] }
+// What a table gathers as it freezes its pages. It needs a key for each version that was removed,
+// to mend its key index.
+pub data Sweep { frozen_count: Int = 0, removed_keys: List<Text> = [] }
 
 pub spec fn Page.is_frozen_form_of(self, was: Page, horizon: Stamp, ledger: Ledger) -> Bool {
   @slots.size == was.slots.size
@@ -123,26 +124,27 @@ pub fn Page.freeze(edit self, horizon: Stamp, ledger: Ledger, edit sweep: Sweep)
   proved require @is_tracked(ledger) and ledger.spans(horizon)
   claim @is_tracked(ledger) and @is_clear_before(horizon, ledger)
   claim @is_frozen_form_of(old self, horizon, ledger)
-  claim every key in old sweep.removed { sweep.removed.has(key) }
+  claim every key in old sweep.removed_keys { sweep.removed_keys.has(key) }
   claim every at, slot in old @slots {
-    if slot is some(version) and @slots[at] is none { sweep.removed.has(version.key) }
+    if slot is some(version) and @slots[at] is none { sweep.removed_keys.has(version.key) }
   }
 
-  claim sweep.frozen == old sweep.frozen + @count_since(old self, :frozen)
-  claim sweep.removed.size == old sweep.removed.size + @count_since(old self, :removed)
+  claim sweep.frozen_count == old sweep.frozen_count + @count_since(old self, :frozen)
+  claim sweep.removed_keys.size == old sweep.removed_keys.size + @count_since(old self, :removed)
   claim (self == old self) == (old self).is_clear_before(horizon, ledger)
 
   for at, edit slot in @slots {
-    invariant sweep.frozen == old sweep.frozen + count_before(at, :frozen, @slots, old @slots)
-    invariant sweep.removed.size
-      == old sweep.removed.size + count_before(at, :removed, @slots, old @slots)
+    invariant sweep.frozen_count
+      == old sweep.frozen_count + count_before(at, :frozen, @slots, old @slots)
+    invariant sweep.removed_keys.size
+      == old sweep.removed_keys.size + count_before(at, :removed, @slots, old @slots)
 
     edit version = slot else continue
     if version.is_dead(horizon, ledger) {
-      sweep.removed.push(version.key)
+      sweep.removed_keys.push(version.key)
       slot = none
     } else if version.freeze(horizon, ledger.ring) {
-      sweep.frozen += 1
+      sweep.frozen_count += 1
     }
   }
 

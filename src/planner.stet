@@ -99,9 +99,9 @@ pub fn freezable_pages(engine: Engine) -> List<PageId> {
 // since nothing takes a stamp off while its transaction is running.
 pub fn pages_written_by(writer: Stamp, engine: Engine) -> List<PageId> {
   claim engine.is_worth_freezing(result)
-  claim every table_number, table in engine.tables {
-    every number, page in table.pages {
-      if result.has(PageId { table: table_number, page: number }) {
+  claim every table_index, table in engine.tables {
+    every page_index, page in table.pages {
+      if result.has(PageId { table: table_index, page: page_index }) {
         page.has_stamp(writer)
       } else {
         not page.has_stamp(writer) or not engine.sessions.is_empty()
@@ -118,24 +118,26 @@ fn pages_before(cutoff: Stamp, engine: Engine) -> List<PageId> {
   claim engine.has_each_before(cutoff, result)
 
   var chosen = List<(Int, PageId)>()
-  for table_number, table in engine.tables {
-    for number, page in table.pages {
+  for table_index, table in engine.tables {
+    for page_index, page in table.pages {
       invariant chosen.all_distinct(entry => entry.1)
       invariant every entry in chosen {
         engine.has_page_before(cutoff, entry.1)
-          and (entry.1.table < table_number
-            or (entry.1.table == table_number and entry.1.page < number))
+          and (entry.1.table < table_index
+            or (entry.1.table == table_index and entry.1.page < page_index))
       }
 
-      invariant every at in 0..table_number {
+      invariant every at in 0..table_index {
         covers(chosen, at, engine.tables[at].pages, cutoff, engine.ledger)
       }
 
       // The earlier tables are covered, and so is this one as far as this page.
-      invariant covers(chosen, table_number, table.pages[..number], cutoff, engine.ledger)
+      invariant covers(chosen, table_index, table.pages[..page_index], cutoff, engine.ledger)
 
       if page.oldest is some(stamp) and engine.ledger.ring.precedes(stamp, cutoff) {
-        chosen.push((engine.ledger.position(stamp), PageId { table: table_number, page: number }))
+        chosen.push(
+          (engine.ledger.position(stamp), PageId { table: table_index, page: page_index })
+        )
       }
     }
   }
@@ -147,14 +149,14 @@ fn pages_before(cutoff: Stamp, engine: Engine) -> List<PageId> {
 // Whether each of a table's pages that has a stamp from before the cutoff has been chosen.
 spec fn covers(
   chosen: [(Int, PageId)],
-  table_number: Int,
+  table_index: Int,
   pages: [Page],
   cutoff: Stamp,
   ledger: Ledger,
 ) -> Bool {
-  every number, page in pages {
+  every page_index, page in pages {
     page.is_clear_before(cutoff, ledger)
-      or any entry in chosen { entry.1.table == table_number and entry.1.page == number }
+      or any entry in chosen { entry.1.table == table_index and entry.1.page == page_index }
   }
 }
 

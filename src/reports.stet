@@ -1,6 +1,6 @@
 // The words of every reply, and of the lines that warn or end a session.
 import ./ages { Ages, least_age }
-import ./engine { Engine, Freeze, Refusal }
+import ./engine { Engine, FreezeCounts, Refusal }
 import ./ledger { Ledger }
 import ./planner
 import ./ring { Stamp }
@@ -42,7 +42,7 @@ fn as_number(number: Stamp?) -> Text {
 // The reply to a write that was a transaction of its own.
 pub fn committed_alone(reply: Str, number: Stamp) -> Text { "{reply}, committed as {number}" }
 
-pub fn committed_frozen(number: Stamp, done: Freeze, ledger: Ledger) -> Text {
+pub fn committed_frozen(number: Stamp, done: FreezeCounts, ledger: Ledger) -> Text {
   "{committed(number)}; {freeze_summary(done, ledger)}"
 }
 
@@ -107,7 +107,7 @@ pub fn status(engine: Engine) -> Text {
   lines.join("\n")
 }
 
-pub fn freeze_summary(done: Freeze, ledger: Ledger) -> Text {
+pub fn freeze_summary(done: FreezeCounts, ledger: Ledger) -> Text {
   "froze {done.pages.with_noun("page", "pages")}: {done.frozen} frozen, {done.removed} removed, "
     + "{done.trimmed.with_noun("outcome", "outcomes")} trimmed, "
     + "headroom {ledger.headroom()}"
@@ -151,9 +151,9 @@ fn session_summaries(engine: Engine) -> List<Text> {
 // Each page's oldest stamp, and every version on it, whoever can see it.
 pub fn pages(table: Table, ledger: Ledger) -> Text {
   var report = "{table.pages.size.with_noun("page", "pages")} in {table.name}"
-  for number, page in table.pages {
+  for page_index, page in table.pages {
     state = if page.oldest is some(stamp) { "oldest stamp {aged(stamp, ledger)}" } else { "frozen" }
-    report.add("\n  page {number}: {state}")
+    report.add("\n  page {page_index}: {state}")
     for slot in page.slots {
       if slot is some(version) { report.add("\n    {version_summary(version, ledger)}") }
     }

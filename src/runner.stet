@@ -139,7 +139,7 @@ fn Runner.carry_out(edit self, statement: Statement) -> Text {
     :status => reports.status(@database.engine)
     :pages(table) => {
       engine = @database.engine
-      reports.pages(engine.tables[engine.table_number(table)], engine.ledger)
+      reports.pages(engine.tables[engine.table_index(table)], engine.ledger)
     }
     :end(session) => {
       if not @database.engine.sessions.has(session) { fail Refusal.not_open }
@@ -177,12 +177,12 @@ fn Runner.commit_frozen(edit self, session: Str) -> Text {
   // stamps, unless another session is open.
   claim if succeeds {
     every at, table in (old @database.engine).tables {
-      every page_number, page in table.pages {
+      every page_index, page in table.pages {
         if (old @database.engine).sessions[session].number is some(own) and page.has_stamp(own) {
-          @database.engine.tables[at].pages[page_number].oldest is none
+          @database.engine.tables[at].pages[page_index].oldest is none
             or not @database.engine.sessions.is_empty()
         } else {
-          @database.engine.tables[at].pages[page_number] == page
+          @database.engine.tables[at].pages[page_index] == page
         }
       }
     }
@@ -303,7 +303,7 @@ fn Runner.freeze_if_due(edit self) {
 fn Runner.set_age(edit self, threshold: Threshold, new_age: NewAge) -> Text {
   age: Int? = match new_age {
     :off => none
-    :at(number) => number
+    :at(value) => value
     :huge => fail Refusal.bad_age
   }
 

@@ -1,4 +1,4 @@
-// A table: its pages, and an index that finds a key's versions on them.
+// A table: its pages, and a key index that finds a key's versions on them.
 import sorted { SortedSet }
 import ./ledger { Ledger }
 import ./page { Page, Sweep }
@@ -14,20 +14,22 @@ pub type Table {
   pub readonly name: Text,
   page_rows: PageRows,
   pub readonly pages: List<Page> = [],
-  index: Map<Text, List<Place>> = Map(),  // Each key's versions that matter, the oldest first.
+  // Each key's versions that matter, the oldest first.
+  key_index: Map<Text, List<Place>> = Map(),
   pages_with_room: SortedSet<Int> = SortedSet.new(),
   pub readonly unsaved_pages: Set<Int> = Set(),
 }
-  // The index never leads to an empty slot, or to another key's row.
-  claim every key, places in @index {
+  // The key index never leads to an empty slot, or to another key's row.
+  claim every key, places in @key_index {
     every place in places { is_indexed(key, place, @pages) }
   }
 
   // A page that's new or has changed stays marked until it's saved.
   claim every method except [mark_saved] {
-    (every number in old @unsaved_pages { @unsaved_pages.has(number) })
-      and every number, page in @pages {
-        @unsaved_pages.has(number) or (number < old @pages.size and page == (old @pages)[number])
+    (every page_index in old @unsaved_pages { @unsaved_pages.has(page_index) })
+      and every page_index, page in @pages {
+        @unsaved_pages.has(page_index)
+          or (page_index < old @pages.size and page == (old @pages)[page_index])
       }
   }
 
@@ -68,8 +70,8 @@ spec fn has_one_row_per_key(pages: [Page], ledger: Ledger) -> Bool {
 pub fn Table.new(name: Str, page_rows: PageRows) -> Table { Table { name, page_rows } }
 
 // The table after a restart. No snapshot is open, and every later one sees at least what's
-// committed now, so the index needs only the versions that are visible now. Returns none if a key
-// has two of those, which no kill can explain.
+// committed now, so the key index needs only the versions that are visible now. Returns none if a
+// key has two of those, which no kill can explain.
 pub fn Table.restore(
   name: Str,
   page_rows: PageRows,
@@ -81,37 +83,37 @@ pub fn Table.restore(
   claim (result is not none) == has_one_row_per_key(old pages, ledger)
 
   reader = Transaction.begin(ledger)
-  var index = Map<Text, List<Place>>(), pages_with_room = SortedSet<Int>()
-  for number, page in pages {
-    if page.free_slot(page_rows) is not none { _ = pages_with_room.add(number) }
+  var key_index = Map<Text, List<Place>>(), pages_with_room = SortedSet<Int>()
+  for page_index, page in pages {
+    if page.free_slot(page_rows) is not none { _ = pages_with_room.add(page_index) }
     for slot, contents in page.slots {
-      invariant indexes_rows_before(Place { page: number, slot }, index, pages, ledger)
+      invariant indexes_rows_before(Place { page: page_index, slot }, key_index, pages, ledger)
 
       if contents is some(version) and version.is_visible(reader, ledger) {
-        if index.has(version.key) { return none }
-        index[version.key] = [Place { page: number, slot }]
+        if key_index.has(version.key) { return none }
+        key_index[version.key] = [Place { page: page_index, slot }]
       }
     }
   }
 
-  Table { name, page_rows, pages, index, pages_with_room }
+  Table { name, page_rows, pages, key_index, pages_with_room }
 }
 
-// Whether the index has the place of each committed row that comes before `end`, and nothing else.
+// Whether the key index has the place of each committed row before `end`, and nothing else.
 spec fn indexes_rows_before(
   end: Place,
-  index: Map<Text, List<Place>>,
+  key_index: Map<Text, List<Place>>,
   pages: [Page],
   ledger: Ledger,
 ) -> Bool {
-  (every key, places in index {
+  (every key, places in key_index {
     places.size == 1
       and is_before(places[0], end)
       and committed_key(pages, places[0], ledger) == key
   })
     and every place: Place {
       if is_before(place, end) and committed_key(pages, place, ledger) is some(key) {
-        index.get(key) is some(places) and places.first() == place
+        key_index.get(key) is some(places) and places.first() == place
       }
     }
 }
@@ -120,10 +122,10 @@ spec fn is_before(a: Place, b: Place) -> Bool {
   a.page < b.page or (a.page == b.page and a.slot < b.slot)
 }
 
-pub fn Table.mark_saved(edit self, number: Int) { _ = @unsaved_pages.swap_remove(number) }
+pub fn Table.mark_saved(edit self, page_index: Int) { _ = @unsaved_pages.swap_remove(page_index) }
 
 pub fn Table.version_at(self, place: Place) -> read Version {
-  @pages[place.page].slots[place.slot] else panic("the index lists only versions that exist")
+  @pages[place.page].slots[place.slot] else panic("the key index lists only versions that exist")
 }
 
 // The version of this key that `reader` sees.
@@ -151,7 +153,7 @@ pub fn Table.has_conflict(self, key: Str, writer: Transaction, ledger: Ledger) -
 }
 
 fn Table.newest_where(self, key: Str, is_wanted: fn(Version) -> Bool) -> Place? {
-  places = try @index.get(key)
+  places = try @key_index.get(key)
   places.last_where(place => is_wanted(@version_at(place)))
 }
 
@@ -191,25 +193,25 @@ pub fn Table.insert(edit self, key: Str, value: Str, creator: Stamp, ledger: Led
       and @is_same_apart_from(place, old self)
   }
 
-  number: Int = @pages_with_room.first() else @pages.size
-  if number == @pages.size {
-    _ = @pages_with_room.add(number)
+  page_index: Int = @pages_with_room.first() else @pages.size
+  if page_index == @pages.size {
+    _ = @pages_with_room.add(page_index)
     @pages.push(Page())
   }
 
-  edit page = @pages[number]
+  edit page = @pages[page_index]
   slot = page.free_slot(@page_rows) else panic("the page is listed as having room")
   page.insert(slot, key, value, creator, ledger)
-  if page.free_slot(@page_rows) is none { _ = @pages_with_room.remove(number) }
-  _ = @unsaved_pages.add(number)
+  if page.free_slot(@page_rows) is none { _ = @pages_with_room.remove(page_index) }
+  _ = @unsaved_pages.add(page_index)
 
   // Nobody can see a version that its own creator deleted, and the new one conflicts with the same
   // writers. Dropping it keeps a lookup to one version for each transaction.
   supersedes =
     @newest_where(key, _ => true) is some(last) and @version_at(last).is_undone_by(creator)
-  edit places = @index.get_or_insert(key, [])
+  edit places = @key_index.get_or_insert(key, [])
   if supersedes { _ = places.pop() }
-  places.push(Place { page: number, slot })
+  places.push(Place { page: page_index, slot })
 }
 
 pub fn Table.mark_deleted(edit self, place: Place, deleter: Stamp, ledger: Ledger) {
@@ -233,87 +235,93 @@ pub spec fn count_since(now: [Page], was: [Page], fate: Fate) -> Int {
   range_list(0, was.size).sum(at => count_on(at, now, was, fate))
 }
 
-spec fn count_on(number: Int, now: [Page], was: [Page], fate: Fate) -> Int {
-  page = now.get(number) else return 0
-  before = was.get(number) else return 0
+spec fn count_on(page_index: Int, now: [Page], was: [Page], fate: Fate) -> Int {
+  page = now.get(page_index) else return 0
+  before = was.get(page_index) else return 0
   page.count_since(before, fate)
 }
 
 // A page that changes for the first time adds its own count to the table's.
-proof fn counts_add_up(number: Int, now: [Page], last: [Page], was: [Page], fate: Fate) {
-  require 0 <= number < was.size, now.size == was.size, last.size == was.size
-  require last[number] == was[number]
-  require every at in 0..was.size { at == number or now[at] == last[at] }
+proof fn counts_add_up(page_index: Int, now: [Page], last: [Page], was: [Page], fate: Fate) {
+  require 0 <= page_index < was.size, now.size == was.size, last.size == was.size
+  require last[page_index] == was[page_index]
+  require every at in 0..was.size { at == page_index or now[at] == last[at] }
 
   claim count_since(now, was, fate)
-    == count_since(last, was, fate) + now[number].count_since(last[number], fate)
+    == count_since(last, was, fate) + now[page_index].count_since(last[page_index], fate)
 
   sum_differs_at(
     range_list(0, was.size),
-    number,
+    page_index,
     at => count_on(at, now, was, fate),
     at => count_on(at, last, was, fate),
   )
 }
 
-// Freezes the pages with these numbers.
-pub fn Table.freeze(edit self, numbers: [Int], horizon: Stamp, ledger: Ledger) -> Sweep {
+pub fn Table.freeze(edit self, page_indexes: [Int], horizon: Stamp, ledger: Ledger) -> Sweep {
   proved require @is_tracked(ledger) and ledger.spans(horizon)
   claim @is_tracked(ledger)
   claim @is_frozen_form_of(old self, horizon, ledger)
   claim every at, page in @pages {
-    if numbers.has(at) { page.is_clear_before(horizon, ledger) } else { page == (old @pages)[at] }
+    if page_indexes.has(at) {
+      page.is_clear_before(horizon, ledger)
+    } else {
+      page == (old @pages)[at]
+    }
   }
 
-  claim result.frozen == count_since(@pages, old @pages, :frozen)
-  claim result.removed.size == count_since(@pages, old @pages, :removed)
+  claim result.frozen_count == count_since(@pages, old @pages, :frozen)
+  claim result.removed_keys.size == count_since(@pages, old @pages, :removed)
 
   var sweep = Sweep {}
-  for number in numbers {
+  for page_index in page_indexes {
     invariant @pages.size == old @pages.size and every at, page in @pages {
       page == (old @pages)[at] or page.is_clear_before(horizon, ledger)
     }
 
-    invariant sweep.frozen == count_since(@pages, old @pages, :frozen)
-    invariant sweep.removed.size == count_since(@pages, old @pages, :removed)
-    invariant every key, places in @index {
+    invariant sweep.frozen_count == count_since(@pages, old @pages, :frozen)
+    invariant sweep.removed_keys.size == count_since(@pages, old @pages, :removed)
+    invariant every key, places in @key_index {
       every place in places {
-        is_indexed(key, place, @pages) or (is_emptied(place, @pages) and sweep.removed.has(key))
+        is_indexed(key, place, @pages)
+          or (is_emptied(place, @pages) and sweep.removed_keys.has(key))
       }
     }
 
     spec last = @pages
     spec swept = sweep
-    @pages[number].freeze(horizon, ledger, edit sweep)
-    prove every fate: Fate { last[number].count_since(last[number], fate) == 0 }
-    prove if last[number] != (old @pages)[number] {
-      @pages == last and sweep.frozen == swept.frozen and sweep.removed.size == swept.removed.size
+    @pages[page_index].freeze(horizon, ledger, edit sweep)
+    prove every fate: Fate { last[page_index].count_since(last[page_index], fate) == 0 }
+    prove if last[page_index] != (old @pages)[page_index] {
+      @pages == last
+        and sweep.frozen_count == swept.frozen_count
+        and sweep.removed_keys.size == swept.removed_keys.size
     }
 
-    prove if last[number] == (old @pages)[number] {
-      sweep.frozen == count_since(@pages, old @pages, :frozen)
-        and sweep.removed.size == count_since(@pages, old @pages, :removed)
+    prove if last[page_index] == (old @pages)[page_index] {
+      sweep.frozen_count == count_since(@pages, old @pages, :frozen)
+        and sweep.removed_keys.size == count_since(@pages, old @pages, :removed)
     } by {
-      counts_add_up(number, @pages, last, old @pages, :frozen)
-      counts_add_up(number, @pages, last, old @pages, :removed)
+      counts_add_up(page_index, @pages, last, old @pages, :frozen)
+      counts_add_up(page_index, @pages, last, old @pages, :removed)
     }
 
-    _ = @unsaved_pages.add(number)
-    if @pages[number].free_slot(@page_rows) is not none { _ = @pages_with_room.add(number) }
+    _ = @unsaved_pages.add(page_index)
+    if @pages[page_index].free_slot(@page_rows) is not none { _ = @pages_with_room.add(page_index) }
   }
 
   // Once for each key, since a busy key may have lost thousands of versions.
-  keys = Set.of(sweep.removed)
+  keys = Set.of(sweep.removed_keys)
   for key in keys {
-    invariant every indexed, places in @index {
+    invariant every indexed, places in @key_index {
       every place in places {
         is_indexed(indexed, place, @pages) or (is_emptied(place, @pages) and _rest.has(indexed))
       }
     }
 
-    edit places = @index.get(key) else continue
+    edit places = @key_index.get(key) else continue
     places.retain(place => @pages[place.page].slots[place.slot] is not none)
-    if places.is_empty() { _ = @index.swap_remove(key) }
+    if places.is_empty() { _ = @key_index.swap_remove(key) }
   }
 
   sweep

@@ -3,14 +3,14 @@ import ./engine { Engine }
 import ./planner
 import ./ring { Ring }
 
-test "the index forgets a key once its last version has been removed" {
+test "the key index forgets a key once its last version has been removed" {
   ledger = Ledger.restore(Ring(4), 0, [true, false], 0) else panic("it fits")
   var table = Table("t", 2)
   table.insert("kept", "1", 0, ledger)
   table.insert("undone", "1", 1, ledger)
 
-  expect table.freeze([0], ledger.next(), ledger).removed == ["undone"]
-  expect table.index.keys() == ["kept"]
+  expect table.freeze([0], ledger.next(), ledger).removed_keys == ["undone"]
+  expect table.key_index.keys() == ["kept"]
 }
 
 test "however a key is written, the counter limits the versions that a lookup goes through" (
@@ -31,7 +31,7 @@ test "however a key is written, the counter limits the versions that a lookup go
     }
 
     // One for each number in use, and the one from before them.
-    expect engine.tables[0].index.all(
+    expect engine.tables[0].key_index.all(
       (_, places) => places.size <= engine.ledger.committed.size + 1
     )
   }

@@ -34,7 +34,7 @@ pub spec fn Transaction.leaves_out_running(self, ledger: Ledger) -> Bool {
 }
 
 // Whether `running` goes back from the ceiling to the floor.
-pub spec fn Transaction.is_in_order(self, ring: Ring) -> Bool {
+pub spec fn Transaction.running_descends_to_floor(self, ring: Ring) -> Bool {
   @floor == (@running.last() else @ceiling)
     and (every stamp in @running { ring.has(stamp) and ring.precedes(stamp, @ceiling) })
     and every older in 0..@running.size {
@@ -43,7 +43,7 @@ pub spec fn Transaction.is_in_order(self, ring: Ring) -> Bool {
 }
 
 pub spec fn Transaction.is_sound(self, ledger: Ledger) -> Bool {
-  @is_known(ledger) and @leaves_out_running(ledger) and @is_in_order(ledger.ring)
+  @is_known(ledger) and @leaves_out_running(ledger) and @running_descends_to_floor(ledger.ring)
 }
 
 // Whether its floor is its ceiling, or else a number that hasn't been rolled back.
@@ -71,7 +71,7 @@ pub fn Transaction.begin(
   serial: Int = 0,
 ) -> Transaction {
   claim result.is_known(ledger) and result.leaves_out_running(ledger) and result.number is none
-  claim result.is_in_order(ledger.ring) and result.ceiling == ledger.next()
+  claim result.running_descends_to_floor(ledger.ring) and result.ceiling == ledger.next()
   claim every stamp: Stamp { result.running.has(stamp) == ledger.running.has(stamp) }
 
   // It sees exactly the transactions that have committed, wherever the counter stands.
