@@ -1,6 +1,7 @@
 import system { FakeDisk }
 import ./ages { Ages }
 import ./planner
+import ./writers { begin_and_write, commit_writes }
 
 with Fs, Disk, FileInfo, FileControl = FakeDisk.new()
 
@@ -12,16 +13,6 @@ fn small_database() -> Database {
   database
 }
 
-fn Database.put_all(edit self, session: Str, keys: [Str], value: Str) {
-  @engine.begin(session)
-  for key in keys { _ = @engine.write(session, "t", key, value) }
-}
-
-fn Database.commit_all(edit self, keys: [Str], value: Str) {
-  @put_all("writer", keys, value)
-  _ = @engine.finish("writer", true)
-}
-
 // Opens the database afresh, and returns what's in t, as in "a=1 b=2".
 fn rows_on_disk() -> Text {
   var database = open("db")
@@ -31,14 +22,14 @@ fn rows_on_disk() -> Text {
 
 test "a restart keeps what had committed, and rolls back what was running" {
   var database = small_database()
-  database.commit_all(["a", "b"], "1")
-  database.put_all("ann", ["a", "c"], "2")
+  commit_writes(edit database.engine, ["a", "b"], "1")
+  begin_and_write(edit database.engine, "ann", ["a", "c"], "2")
   database.save(:everything)
   _ = take database
 
   expect rows_on_disk() == "a=1 b=1"
   var reopened = open("db")
-  reopened.commit_all(["a"], "3")
+  commit_writes(edit reopened.engine, ["a"], "3")
   reopened.save(:everything)
   _ = take reopened
   expect rows_on_disk() == "a=3 b=1"
@@ -46,15 +37,15 @@ test "a restart keeps what had committed, and rolls back what was running" {
 
 test "a number that reached a page, but not the outcomes, isn't given out again" {
   var database = small_database()
-  database.commit_all(["a"], "1")
+  commit_writes(edit database.engine, ["a"], "1")
   database.save(:everything)
-  database.commit_all(["a"], "lost")
+  commit_writes(edit database.engine, ["a"], "lost")
   database.save_pages(database.unsaved_pages())
   _ = take database
 
   var reopened = open("db")
   expect reopened.engine.ledger.next() == 2
-  reopened.commit_all(["b"], "1")
+  commit_writes(edit reopened.engine, ["b"], "1")
   reopened.save(:everything)
   _ = take reopened
   expect rows_on_disk() == "a=1 b=1"
@@ -62,7 +53,7 @@ test "a number that reached a page, but not the outcomes, isn't given out again"
 
 test "freezing shrinks the file of outcomes" {
   var database = small_database()
-  for count in 0..7 { database.commit_all(["a"], "{count}") }
+  for count in 0..7 { commit_writes(edit database.engine, ["a"], "{count}") }
   database.save(:everything)
   full_size = io.read("db/outcomes").size
 
@@ -74,7 +65,7 @@ test "freezing shrinks the file of outcomes" {
 
 test "damage is reported, and never read as an empty page or a rollback" {
   var database = small_database()
-  database.commit_all(["a"], "1")
+  commit_writes(edit database.engine, ["a"], "1")
   database.save(:everything)
   _ = take database
 
@@ -87,7 +78,7 @@ test "damage is reported, and never read as an empty page or a rollback" {
 
 test "a page from before its outcomes were trimmed is refused" {
   var database = small_database()
-  database.commit_all(["a"], "1")
+  commit_writes(edit database.engine, ["a"], "1")
   database.save(:everything)
   stale = io.read("db/pages/0.0")
   _ = database.freeze(planner.freezable_pages(database.engine))
@@ -119,7 +110,7 @@ test "ages that don't fit the counter are refused" {
 
 test "a save rewrites only the files that changed" {
   var database = small_database()
-  database.commit_all(["a", "b"], "1")
+  commit_writes(edit database.engine, ["a", "b"], "1")
   database.save(:everything)
 
   // A file that's written again loses this mark.
@@ -137,7 +128,7 @@ test "a save rewrites only the files that changed" {
 
 test "a folder that has lost its catalog keeps its outcomes" {
   var database = small_database()
-  database.commit_all(["a"], "1")
+  commit_writes(edit database.engine, ["a"], "1")
   database.save(:everything)
   _ = take database
 
@@ -149,7 +140,7 @@ test "a folder that has lost its catalog keeps its outcomes" {
 
 test "whichever files are lost, a database can be made exactly when nothing is left" {
   var database = small_database()
-  database.commit_all(["a", "b"], "1")
+  commit_writes(edit database.engine, ["a", "b"], "1")
   database.save(:everything)
   _ = take database
 

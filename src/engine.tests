@@ -1,14 +1,10 @@
+import ./writers { commit_writes }
+
 // An engine with a 4-bit counter, two rows to a page and one table, t.
 fn small_engine() -> Engine {
   var engine = Engine(Ring(4), 2)
   engine.create_table("t") catch _ { panic("it has no tables yet") }
   engine
-}
-
-fn Engine.commit_write(edit self, key: Str, value: Str?) {
-  @begin("writer")
-  _ = @write("writer", "t", key, value)
-  _ = @finish("writer", true)
 }
 
 // What a session sees in t, as in "a=1 b=2".
@@ -25,11 +21,11 @@ fn Engine.latest(edit self) -> Text {
 
 test "a session keeps its snapshot, and sees its own writes" {
   var engine = small_engine()
-  engine.commit_write("b", "1")
-  engine.commit_write("a", "1")
+  commit_writes(edit engine, ["b"], "1")
+  commit_writes(edit engine, ["a"], "1")
   engine.begin("ann")
-  engine.commit_write("a", "2")
-  engine.commit_write("b", none)
+  commit_writes(edit engine, ["a"], "2")
+  commit_writes(edit engine, ["b"], none)
   _ = engine.write("ann", "t", "c", "3")
 
   expect engine.seen_by("ann") == "a=1 b=1 c=3" and engine.get("ann", "t", "b") == "1"
@@ -41,7 +37,7 @@ test "a session keeps its snapshot, and sees its own writes" {
 
 test "the second writer of a key is refused, unless the first rolled back" {
   var engine = small_engine()
-  if each(true, false) { engine.commit_write("a", "0") }
+  if each(true, false) { commit_writes(edit engine, ["a"], "0") }
   engine.begin("ann")
   engine.begin("bob")
   _ = engine.write("ann", "t", "a", "1")
@@ -61,7 +57,7 @@ test "with no headroom, new writers are refused, while readers and earlier write
   var engine = small_engine()
   engine.begin("early")
   _ = engine.write("early", "t", "a", "1")
-  for count in 0..6 { engine.commit_write("b", "{count}") }
+  for count in 0..6 { commit_writes(edit engine, ["b"], "{count}") }
 
   engine.begin("late")
   expect engine.write("late", "t", "c", "1") fails :out_of_numbers
@@ -94,9 +90,9 @@ fn Engine.freeze_pages(edit self, page_indexes: [Int]) -> FreezeCounts {
 
 test "a frozen row outlives many turns of the counter, and dead ones give up their slots" {
   var engine = small_engine()
-  engine.commit_write("old", "1")
+  commit_writes(edit engine, ["old"], "1")
   for count in 0..100 {
-    engine.commit_write("busy", "{count}")
+    commit_writes(edit engine, ["busy"], "{count}")
     _ = engine.freeze_pages(List.filled_by(engine.tables[0].pages.size, page => page))
     expect engine.latest() == "busy={count} old=1"
   }
@@ -106,9 +102,9 @@ test "a frozen row outlives many turns of the counter, and dead ones give up the
 
 test "a row isn't frozen or removed while an open snapshot could tell" {
   var engine = small_engine()
-  engine.commit_write("a", "1")
+  commit_writes(edit engine, ["a"], "1")
   engine.begin("ann")
-  engine.commit_write("a", "2")
+  commit_writes(edit engine, ["a"], "2")
 
   expect engine.freeze_pages([0]) == FreezeCounts { pages: 1, frozen: 1, trimmed: 1 }
   expect engine.seen_by("ann") == "a=1" and engine.latest() == "a=2"
@@ -120,14 +116,14 @@ test "a row isn't frozen or removed while an open snapshot could tell" {
 
 test "a page that wasn't frozen keeps its outcomes" {
   var engine = small_engine()
-  for key in ["a", "b", "c"] { engine.commit_write(key, "1") }
+  for key in ["a", "b", "c"] { commit_writes(edit engine, [key], "1") }
   expect engine.freeze_pages([1]).trimmed == 0
   expect engine.freeze_pages([0]).trimmed == 3
 }
 
 test "work that was rolled back stays undone when its number commits on a later turn" {
   var engine = small_engine()
-  engine.commit_write("kept", "1")
+  commit_writes(edit engine, ["kept"], "1")
   engine.begin("ann")
   _ = engine.write("ann", "t", "kept", none)
   _ = engine.write("ann", "t", "undone", "1")
@@ -146,7 +142,7 @@ test "work that was rolled back stays undone when its number commits on a later 
 test "a session needs the oldest writer that it began beside and that wasn't rolled back" {
   var engine = small_engine()
   for _ in 0..each(0, 14) {
-    engine.commit_write("old", "1")
+    commit_writes(edit engine, ["old"], "1")
     _ = engine.freeze_pages([0])
   }
 
@@ -158,7 +154,7 @@ test "a session needs the oldest writer that it began beside and that wasn't rol
     numbers.push(engine.writer_number(name))
   }
 
-  engine.commit_write("old", "2")
+  commit_writes(edit engine, ["old"], "2")
   engine.begin("ann")
   next = engine.ledger.next()
   engine.begin("late")

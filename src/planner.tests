@@ -1,4 +1,5 @@
 import ./ring { Bits, Ring }
+import ./writers { commit_writes }
 
 // An engine with one row to a page, and the tables t and u.
 fn two_tables(bits: Bits = 4) -> Engine {
@@ -10,22 +11,16 @@ fn two_tables(bits: Bits = 4) -> Engine {
   engine
 }
 
-fn commit_row(edit engine: Engine, table: Str, key: Str) {
-  engine.begin("writer")
-  _ = engine.write("writer", table, key, "1")
-  _ = engine.finish("writer", true)
-}
-
 fn id(table: Int, page: Int) -> PageId { PageId { table, page } }
 
 test "pages are chosen by age, across tables, and young ones are left alone" {
   var engine = two_tables(), planner = Planner()
-  commit_row(edit engine, "u", "a")
-  commit_row(edit engine, "t", "b")
-  commit_row(edit engine, "u", "c")
+  commit_writes(edit engine, ["a"], "1", table: "u")
+  commit_writes(edit engine, ["b"], "1")
+  commit_writes(edit engine, ["c"], "1", table: "u")
   expect planner.due_pages(engine) is none
 
-  commit_row(edit engine, "t", "d")
+  commit_writes(edit engine, ["d"], "1")
   expect planner.due_pages(engine) is some(pages) and pages == [id(1, 0), id(0, 0)]
   expect freezable_pages(engine) == [id(1, 0), id(0, 0), id(1, 1), id(0, 1)]
 }
@@ -46,7 +41,7 @@ test "on a wider counter, freezing is still due at a quarter, and leaves the las
   var engine = two_tables(bits), planner = Planner()
   for count in 0..quarter {
     expect planner.due_pages(engine) is none
-    commit_row(edit engine, "t", "{count}")
+    commit_writes(edit engine, ["{count}"], "1")
   }
 
   expect planner.due_pages(engine) is some(pages)
@@ -57,18 +52,18 @@ test "freezing when it's due keeps writers going" {
   var engine = two_tables(), planner = Planner()
   for count in 0..100 {
     if planner.due_pages(engine) is some(pages) { expect engine.freeze(pages).trimmed > 0 }
-    commit_row(edit engine, "t", "{count}")
+    commit_writes(edit engine, ["{count}"], "1")
     expect engine.ledger.headroom() >= 3
   }
 }
 
 test "a writer's pages are those where it created or deleted a version, if they can be frozen" {
   var engine = two_tables()
-  for key in ["a", "b"] { commit_row(edit engine, "t", key) }
+  for key in ["a", "b"] { commit_writes(edit engine, [key], "1") }
   engine.begin("load")
   _ = engine.write("load", "t", "b", none)
   _ = engine.write("load", "u", "a", "1")
-  commit_row(edit engine, "u", "b")
+  commit_writes(edit engine, ["b"], "1", table: "u")
   engine.begin("reader")
   expect engine.finish("load", true) == 2
 
@@ -84,9 +79,9 @@ test "the sessions with the oldest snapshot are the blockers" {
   engine.begin("ann")
   expect blockers(engine).is_empty()
 
-  commit_row(edit engine, "t", "a")
+  commit_writes(edit engine, ["a"], "1")
   engine.begin("cat")
-  for key in ["b", "c", "d"] { commit_row(edit engine, "t", key) }
+  for key in ["b", "c", "d"] { commit_writes(edit engine, [key], "1") }
   expect blockers(engine) == ["ann", "bob"]
   expect planner.due_pages(engine) is none and freezable_pages(engine).is_empty()
 
@@ -118,16 +113,16 @@ test "however long sessions overlap, a freeze lasts a tenth of the counter, or a
     if sessions_write {
       _ = engine.write("s{turn}", "t", "{turn}", "1")
     } else {
-      commit_row(edit engine, "t", "{turn}")
+      commit_writes(edit engine, ["{turn}"], "1")
     }
   }
 }
 
 test "a session that postponed freezing no longer does once it has begun again" {
   var engine = two_tables(8), planner = Planner()
-  commit_row(edit engine, "t", "first")
+  commit_writes(edit engine, ["first"], "1")
   engine.begin("ann")
-  for count in 0..63 { commit_row(edit engine, "t", "{count}") }
+  for count in 0..63 { commit_writes(edit engine, ["{count}"], "1") }
   expect planner.due_pages(engine) is none
 
   _ = engine.finish("ann", true)
@@ -141,7 +136,7 @@ test "freezing is postponed until it can free 31 of 256 numbers, or there's no h
   for count in 0..due_at {
     if count == freeable { engine.begin("ann") }
     expect planner.due_pages(engine) is none
-    commit_row(edit engine, "t", "{count}")
+    commit_writes(edit engine, ["{count}"], "1")
   }
 
   expect planner.due_pages(engine) is some(pages) and pages.size == freeable

@@ -1,24 +1,20 @@
 import ./ring { Ring }
-
-fn write(edit engine: Engine, session: Str, key: Str, value: Str?, commits: Bool?) {
-  engine.begin(session)
-  _ = engine.write(session, "t", key, value)
-  if commits is some(outcome) { _ = engine.finish(session, outcome) }
-}
+import ./writers { begin_and_write, commit_writes }
 
 // The counter has just wrapped. Ann reads from before that, and Bob is writing.
 fn busy_engine() -> Engine {
   var engine = Engine(Ring(4), 2)
   for name in ["t", "empty"] { engine.create_table(name) }
   for count in 0..14 {
-    write(edit engine, "writer", "a", "{count}", true)
+    commit_writes(edit engine, ["a"], "{count}")
     _ = engine.freeze(planner.freezable_pages(engine))
   }
 
-  write(edit engine, "writer", "b", "1", true)
+  commit_writes(edit engine, ["b"], "1")
   engine.begin("ann")
-  write(edit engine, "writer", "c", "1", false)
-  write(edit engine, "bob", "b", none, none)
+  begin_and_write(edit engine, "undone", ["c"], "1")
+  _ = engine.finish("undone", false)
+  begin_and_write(edit engine, "bob", ["b"], none)
   engine
 }
 
@@ -39,14 +35,14 @@ test "the status goes by age across the wrap, and then by name" {
   var engine = Engine(Ring(4), 1)
   engine.create_table("t")
   for count in 0..15 {
-    write(edit engine, "writer", "a", "{count}", true)
+    commit_writes(edit engine, ["a"], "{count}")
     _ = engine.freeze(planner.freezable_pages(engine))
   }
 
   // The first page gets the newer stamp, which is also the smaller number.
   for name in ["dan", "cat"] { engine.begin(name) }
-  write(edit engine, "writer", "b", "1", true)
-  write(edit engine, "writer", "a", none, true)
+  commit_writes(edit engine, ["b"], "1")
+  commit_writes(edit engine, ["a"], none)
   for name in ["bob", "ann"] { engine.begin(name) }
 
   expect status(engine) == """
