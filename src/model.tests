@@ -1,5 +1,8 @@
-// A plain model of the store. Its numbers never wrap, a snapshot is a copy of all the rows, and
-// nothing is ever frozen. Users should be unable to tell the engine from it.
+// A plain model of the store. Its numbers never wrap, and a snapshot is a copy of all the rows, so
+// its reads owe nothing to freezing. Users should be unable to tell the engine from it.
+//
+// It has no pages of its own. `freeze` and `freeze_load` are given those that the store lists, and
+// work out what a freeze should do to them, and how much headroom that leaves.
 
 pub data Row { table: Text, key: Text }
 

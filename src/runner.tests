@@ -15,11 +15,23 @@ const session_names: List<Text> = ["ann", "bob", "cat"]
 // Cat only reads, so no conflict ends her transaction, and her snapshot gets old.
 const writer_names: List<Text> = ["ann", "bob", "outsider"]
 
+data Settings {
+  seed: Int,
+  steps: Int,
+  patience: Int,  // A session begins or ends once in about this many steps.
+  bits: Bits = 4,
+  page_rows: PageRows = 2,
+  freezes_automatically: Bool = true,
+  sets_ages: Bool = false,
+  commits_frozen: Bool = false,  // whether most commits are `commit frozen`
+}
+
+// A drawn script, which is run on the store and the model side by side.
 unique type Trial {
+  settings: Settings,
   runner: Runner,
   model: Model,
   rng: random.Rng,
-  commits_frozen: Bool,  // whether most commits are `commit frozen`
   refusals: Set<Text> = Set(),
   notices: List<Text> = [],  // the check's lines that haven't been compared yet
   notice_kinds: Set<Text> = Set(),
@@ -69,7 +81,7 @@ fn Trial.begin_or_end(edit self, name: Str) {
   }
 
   commits = @rng.below(3) > 0
-  if commits and @commits_frozen and @rng.below(3) > 0 {
+  if commits and @settings.commits_frozen and @rng.below(3) > 0 {
     @commit_frozen(name)
     return
   }
@@ -240,7 +252,7 @@ fn Trial.check_reads(edit self, name: Str) {
 
 fn Trial.check_everything(edit self) {
   status = @send("status")
-  if not @runner.freezes_automatically {
+  if not @settings.freezes_automatically {
     expect status.starts_with("headroom: {@model.headroom()} of ")
   }
 
@@ -263,55 +275,38 @@ fn Trial.check_everything(edit self) {
 }
 
 // The sessions are left open, as a kill would leave them.
-fn restart(take trial: Trial) -> Trial {
-  Trial { runner, model, rng, commits_frozen, refusals, notices, notice_kinds } = take trial
-  var stopping = runner, restarted_model = model
-  freezes_automatically = stopping.freezes_automatically
-  _ = stopping.settle(:lasting_changes)
-  _ = take stopping
-  restarted_model.restart()
-  restarted = Runner(database.open("db"), freezes_automatically)
-  Trial {
-    runner: restarted,
-    model: restarted_model,
-    rng,
-    commits_frozen,
-    refusals,
-    notices,
-    notice_kinds,
-  }
+fn restarted(take runner: Runner, settings: Settings) -> Runner {
+  _ = runner.settle(:lasting_changes)
+  _ = take runner
+  open_runner(settings)
 }
 
-// A session begins or ends once in about `patience` steps.
-fn run_trial(
-  seed: Int,
-  bits: Bits,
-  page_rows: PageRows,
-  freezes_automatically: Bool,
-  patience: Int,
-  steps: Int,
-  sets_ages: Bool = false,
-  commits_frozen: Bool = false,
-) -> Trial {
-  database.create("db", bits, page_rows)
-  runner = Runner(database.open("db"), freezes_automatically)
+fn open_runner(settings: Settings) -> Runner {
+  Runner(database.open("db"), settings.freezes_automatically)
+}
+
+fn run_trial(settings: Settings) -> Trial {
+  database.create("db", settings.bits, settings.page_rows)
   var trial = Trial {
-    runner,
-    model: Model(1 << bits, freezes_automatically),
-    rng: random.new(seed),
-    commits_frozen,
+    settings,
+    runner: open_runner(settings),
+    model: Model(1 << settings.bits, settings.freezes_automatically),
+    rng: random.new(settings.seed),
   }
 
   for table in table_names { _ = trial.send("create {table}") }
 
-  for _ in 0..steps {
-    if trial.rng.below(patience) == 0 { trial.begin_or_end(trial.pick(session_names)) }
+  for _ in 0..settings.steps {
+    if trial.rng.below(settings.patience) == 0 { trial.begin_or_end(trial.pick(session_names)) }
     match trial.rng.below(100) {
-      0 => trial = restart(trial)
+      0 => {
+        trial.runner = restarted(take trial.runner, settings)
+        trial.model.restart()
+      }
       1..=7 => trial.freeze()
       8..=10 => trial.burn()
       11 => trial.end(trial.pick(session_names))
-      12..=16 if sets_ages => trial.set_age()
+      12..=16 if settings.sets_ages => trial.set_age()
       else => trial.write(trial.pick(writer_names))
     }
 
@@ -324,7 +319,8 @@ fn run_trial(
 test "long runs agree with the model, and meet wraps and three refusals" {
   set_time_limit(120s)
   (bits, patience) = each((4, 2), (4, 8), (5, 12))
-  trial = run_trial(each(0..4), bits, each(1, 3), true, patience, 1000)
+  trial =
+    run_trial(Settings { seed: each(0..4), steps: 1000, patience, bits, page_rows: each(1, 3) })
   expect trial.runner.database.engine.ledger.wraps() >= 3
   expect trial.refusals.size == 3
 }
@@ -333,49 +329,76 @@ test "long runs that freeze by hand agree too, and meet all four refusals" {
   set_time_limit(120s)
   run_as_written()  // The short runs and the first test are rerun with damaged input.
   (bits, patience) = each((4, 2), (4, 8), (5, 12))
-  trial = run_trial(each(0..2), bits, each(1, 3), false, patience, 1000)
+  trial = run_trial(Settings {
+    seed: each(0..2),
+    steps: 1000,
+    patience,
+    bits,
+    page_rows: each(1, 3),
+    freezes_automatically: false,
+  })
+
   expect trial.runner.database.engine.ledger.wraps() >= 3
   expect trial.refusals.size == 4
 }
 
 test "short runs agree with the model" (seed: u32) {
   set_time_limit(120s)
-  _ = run_trial(seed, 4, 2, each(true, false), 2, 60)
+  _ = run_trial(Settings { seed, steps: 60, patience: 2, freezes_automatically: each(true, false) })
 }
 
 test "long runs that set ages agree too, and meet both warnings and endings" {
   set_time_limit(120s)
   run_as_written()
-  trial = run_trial(each(0..3), 4, 2, each(true, false), each(1, 3), 1000, sets_ages: true)
+  trial = run_trial(Settings {
+    seed: each(0..3),
+    steps: 1000,
+    patience: each(1, 3),
+    freezes_automatically: each(true, false),
+    sets_ages: true,
+  })
+
   expect trial.runner.database.engine.ledger.wraps() >= 3
   expect trial.notice_kinds.size == 2
 }
 
 test "short runs that set ages agree with the model" (seed: u32) {
   set_time_limit(120s)
-  _ = run_trial(seed, 4, 2, each(true, false), 1, 60, sets_ages: true)
+  _ = run_trial(Settings {
+    seed,
+    steps: 60,
+    patience: 1,
+    freezes_automatically: each(true, false),
+    sets_ages: true,
+  })
 }
 
 test "long runs that commit frozen agree with the model" {
   set_time_limit(120s)
   run_as_written()
   (patience, sets_ages) = each((2, false), (3, true))
-  trial = run_trial(
-    each(0..2),
-    4,
-    each(1, 3),
-    each(true, false),
+  trial = run_trial(Settings {
+    seed: each(0..2),
+    steps: 1000,
     patience,
-    1000,
+    page_rows: each(1, 3),
+    freezes_automatically: each(true, false),
     sets_ages,
     commits_frozen: true,
-  )
+  })
+
   expect trial.runner.database.engine.ledger.wraps() >= 3
 }
 
 test "short runs that commit frozen agree with the model" (seed: u32) {
   set_time_limit(120s)
-  _ = run_trial(seed, 4, 2, each(true, false), 2, 60, commits_frozen: true)
+  _ = run_trial(Settings {
+    seed,
+    steps: 60,
+    patience: 2,
+    freezes_automatically: each(true, false),
+    commits_frozen: true,
+  })
 }
 
 type Typed = begin | put_a | put_b | delete | get | scan | rollback | commit | upkeep(Upkeep)
