@@ -22,8 +22,6 @@
 ## Other rules that a user would notice
 
 ### Transactions
-- A snapshot is taken at `begin`. A transaction gets its number at its first write, so readers use
-  none, though their snapshots hold freezing back.
 - Sessions get snapshot isolation. A script can't wait, so the second writer of a key is refused at
   once.
 - Deleting a row that the transaction can't see isn't a write, and is never refused as a conflict.

@@ -1,52 +1,82 @@
 # wrapdb
 
-A versioned store whose transaction numbers wrap around like an odometer. It runs scripted sessions
-over several tables, tracks each page's oldest stamp, and freezes old rows before their stamps could
-seem to come from the future. Then it trims its file of outcomes, and uses the numbers again.
+wrapdb is a small database that keeps tables of keys and values in a folder, and runs scripts of
+transactions on them. It shows how a database can go on for ever with only a few transaction numbers.
+Its counter is deliberately small, and wraps around like an odometer, yet no committed row is lost
+when a number is used again.
 
-## Running it
+## A first example
+Build the program with `stet build`. Then make a database in the folder `data`, and run a script on it:
 
-    stet build
-    tmp/main init data --bits 4
-    tmp/main run data examples/forgotten-session.txt
+```sh
+tmp/main init data
+tmp/main run data <<'END'
+create accounts
+put accounts alice 100
+audit: begin
+put accounts alice 90
+audit: get accounts alice
+audit: commit
+burn 1000
+get accounts alice
+END
+```
 
-That script wraps the counter twice, and then leaves a session open until a writer is refused:
+It prints a reply for each statement:
 
-    created accounts
-    put alice, committed as 0
-    put bob, committed as 1
-    burned 40
-    1 page in accounts
-      page 0: frozen
-        alice = 100  [frozen]
-        bob = 50  [frozen]
-    audit: began
-    put alice, committed as 10
-    burned 6
-    refused: out of transaction numbers, and freezing is blocked by audit
-    headroom: 0 of 7, or 0 after a freeze
-    blocked by: audit, at 10 (age 7)
-    counter: next 1 of 0..15, wrapped 3 times
-    outcomes: 7 kept, from 10
-    table accounts: 1 page, 1 unfrozen, oldest stamp 10 (age 7)
-    session audit: reading, needs outcomes from 10 (age 7)
-    audit: alice = 100
-    audit: committed, with nothing written
-    froze 1 page: 1 frozen, 1 removed, 7 outcomes trimmed, headroom 7
-    put bob, committed as 1
+```text
+created accounts
+put alice, committed as 0
+audit: began
+put alice, committed as 1
+audit: alice = 100
+audit: committed, with nothing written
+burned 1000
+alice = 90
+```
 
+The session named `audit` still reads 100, because it began before the second `put`. Then `burn` uses
+up 1,000 transaction numbers, though the counter has only 256, and the row is still there afterward.
+
+## How the numbers are used again
+A *session* is a name under which a script runs one transaction at a time. It reads from a *snapshot*,
+which is the rows that had been committed when it began. A transaction gets a number at its first
+write, so readers use none.
+
+Each `put` adds a new *version* of its row to one of the table's *pages*. A version carries a *stamp*,
+which is the number of the transaction that created it, and gets another if it's replaced or deleted.
+The database also keeps each number's *outcome*, which is whether that transaction committed. The
+stamps and the outcomes decide who sees a version.
+
+A number can't be used again while a version still carries it. So the database *freezes* old pages: it
+marks the versions that everyone sees as *frozen*, which takes their creator's stamp off, and removes
+those that nobody can see. Then it *trims* the outcomes that nothing needs any more, which frees their
+numbers. This happens automatically.
+
+The *headroom* is how many more writers can get a number before a freeze. A stamp's *age* is how many
+numbers have been given out from it on. A session's age is that of the oldest number that was running
+when it began and hasn't been rolled back since, or else of the number that was next.
+
+Freezing can't pass an open session's snapshot. So the oldest sessions *hold freezing back*, and the
+reports name them as its *blockers*. If one stays open until the headroom is gone, new writers are
+refused. To see that happen, run examples/forgotten-session.txt on a database that was made with
+`--bits 4`.
+
+## Commands and statements
 - `init FOLDER` makes a database. `--bits` is the counter's width, from 4 to 16 (default 8), and
-  `--page-rows` is how many row versions fit on a page (default 64).
+  `--page-rows` is how many versions fit on a page, each in a *slot* (default 64).
 - `run FOLDER [SCRIPT]` runs a script, or standard input. With `--manual-freeze`, it freezes only
   when the script says to.
 
-The exit code is 0 if all went well, 1 if a statement was refused (as above), 2 for a bad command
-line or script, and 3 if the database or the output failed.
+The exit code is 0 if all went well, 1 if a statement was refused, 2 for a bad command line or script,
+and 3 if the database or the output failed.
+
+A script has a statement on each line, and a line that starts with `#` is a comment.
 
 | Statement | What it does |
 |-|-|
 | `create TABLE` | Makes a table |
-| `put TABLE KEY VALUE`, `delete TABLE KEY` | Writes a row. The value is the rest of the line |
+| `put TABLE KEY VALUE`, `delete TABLE KEY` | Writes or deletes a row |
 | `get TABLE KEY`, `scan TABLE` | Reads a row, or all of them in order |
 | `NAME: begin`, `NAME: commit`, `NAME: rollback` | Starts or ends a session's transaction |
 | `NAME: commit frozen` | Commits, freezes the pages that the transaction wrote on, and trims the outcomes |
@@ -60,16 +90,12 @@ line or script, and 3 if the database or the output failed.
 | `status` | Shows the headroom, and the sessions that hold freezing back |
 | `pages TABLE` | Shows each page's oldest stamp, and every version on it |
 
-A line that starts with `#` is a comment. *Headroom* is how many more writers can get a number before
-a freeze, and a stamp's *age* is how many numbers have been given out from it on. A session's age is
-that of the oldest number that was running when it began and hasn't been rolled back since, or else of
-the number that was next.
+A value is the rest of its line, except that spaces and tabs at either end of it are dropped.
 
-## Freezing a load as it commits
+### Freezing a load as it commits
 After a large load, some later write has to wait while all of it is frozen. To have the load pay for
-that instead, end it with `commit frozen`:
+that instead, end it with `commit frozen`. The reply then says what was frozen:
 
-    > load: commit frozen
     load: committed as 3; froze 2 pages: 5 frozen, 1 removed, 1 outcome trimmed, headroom 7
 
 That freezes each page on which the transaction created or deleted a version, earlier rows included,
@@ -78,22 +104,11 @@ and no other page. If it wrote nothing, nothing is frozen or trimmed.
 **Finish the other sessions first.** One that's still open mustn't see the load, so the load's own rows
 are then left to a later freeze. The commit goes through, and the reply counts only what was done.
 
-## Keeping a table small
-**Refreshing a table makes it grow for good.** Each `put` adds a version, only a freeze removes the old
-ones, and a table never loses pages. Automatic freezing waits for a quarter of the counter, so a table
-whose keys are all put once in each transaction grows to about 64 times its size at 8 bits. The limit
-is 128 times if a session holds freezing back or with `--manual-freeze`, and both double with each
-further bit. For 100,000 short rows, 64 refreshes take the folder from 6 MB to 387 MB, and the run to
-800 MB of memory. `freeze` then frees the slots for new rows, but doesn't shrink the folder.
-
-To keep a table to twice its size, end each refresh with `commit frozen`, or follow it with `freeze`,
-while no other session is open. To shrink one that has grown, `scan` it, and `put` its rows in a new
-database.
-
-## Sessions that stay open too long
+### Sessions that stay open too long
 One forgotten session can stop every writer. To prevent that, set a limit, and run backups in
-protected sessions, which are then the only ones that can keep freezing from making room. Both ages
-are off at first, go from 2 to the largest headroom, and are kept in the database.
+protected sessions, which are then the only ones that can keep freezing from making room. The warning
+age and the limit are off at first, go from 2 to the largest headroom, and are kept in the database.
+Here `>` marks the statements:
 
     > warn 3
     ages: warn 3, limit off
@@ -109,17 +124,8 @@ are off at first, go from 2 to the largest headroom, and are kept in the databas
 Sessions are checked after every statement and each burned number, in the order that they began. One
 whose age comes from a writer that's still open isn't warned, since that writer is to blame.
 
-A database from before these settings opens with both off. Once this version has written its catalog,
-an older one reports that file as damaged.
-
-## Sessions that overlap
-While a session holds automatic freezing back, it's put off until it can free a quarter of the largest
-headroom, or until no headroom is left.
-
-**Sessions that leave almost no headroom make writes slow,** since each freeze then frees only a few
-numbers. At 8 bits, 60 writers that take turns need about four times as long as 24, and 63 over ten
-times. If `status` keeps showing less than an eighth of the headroom "after a freeze", choose a wider
-counter with `init --bits`, though that also lets a refreshed table grow more.
+A database from before these settings opens with both off. Once this version of wrapdb has written the
+file named `catalog`, one from before them reports that file as damaged.
 
 ## Backing up
 Copy the folder as a whole, while no run has it open. On Linux, for a database in `data`:
@@ -130,33 +136,56 @@ That waits for any run, keeps others out, and makes a separate copy that only yo
 `/.`, or if `data` is a symbolic link, you'd copy just the link. Use a new name each time, since the
 command refuses one that's taken. If it fails or is stopped, what it leaves isn't a backup.
 
-## How it works
-Start with src/ring.stet for the numbers, src/engine.stet for freezing, and src/database.stet for the
-files. A run holds the whole database in memory, about 250 MB for a million short rows, and rewrites
-only the pages that changed.
+## Costs and limits
 
+### Memory and open files
+- A run holds the whole database in memory, which takes about 250 MB for a million short rows.
+- A large save needs many open files. Saving 3,000 new pages fails at `ulimit -n 128`, and works at
+  256.
+
+### Writing and reading
+- Only the pages that changed are saved, but each is rewritten whole. So a large value makes writes to
+  its neighbours costly: 10,000 tiny `put`s of one key beside a 20 MB value wrote 6.4 GB.
+- For the same reason, scattered updates are far quicker in one transaction than in many. A million
+  take seconds in one, and minutes in a thousand.
+- Writes may stay in memory until they commit, or until a freeze or the end of the script saves every
+  page. While many are waiting, each save for another commit looks through their pages, which takes
+  about 15 ms for a million rows.
+- `commit frozen` finds its pages by looking through those that can be frozen, which takes about 5 ms
+  for a million unfrozen rows.
+- A write may go through every slot of its page, so keep `--page-rows` to a few thousand.
+- Reading a key goes through the versions that are newer than the session's snapshot or were rolled
+  back, which is at most one for each number in use.
+
+### How large a table grows
+**Refreshing a table makes it grow for good.** Each `put` adds a version, only a freeze removes the old
+ones, and a table never loses pages. Automatic freezing waits for a quarter of the counter, so a table
+whose keys are all put once in each transaction grows to about 64 times its size at 8 bits. The limit
+is 128 times if a session holds freezing back or with `--manual-freeze`, and both double with each
+further bit. For 100,000 short rows, 64 refreshes take the folder from 6 MB to 387 MB, and the run to
+800 MB of memory. `freeze` then frees the room for new rows, but doesn't shrink the folder.
+
+To keep a table to twice its size, end each refresh with `commit frozen`, or follow it with `freeze`,
+while no other session is open. To shrink one that has grown, `scan` it, and `put` its rows in a new
+database.
+
+### Many sessions
+- **Sessions that leave almost no headroom make writes slow,** since each freeze then frees only a few
+  numbers. At 8 bits, 60 writers that take turns need about four times as long as 24, and 63 over ten
+  times. If `status` keeps showing less than an eighth of the headroom "after a freeze", choose a wider
+  counter with `init --bits`, though that also lets a refreshed table grow more.
 - Each snapshot lists the writers that were open. The most that there can be, 32,767 at once, take
   1 GB, and each session that begins then takes 64 KB more. Rolling a writer back goes through
   every open session, so undoing all of those, the oldest first, takes about ten seconds.
 - While an age is set, giving out a number or finishing a writer goes through every open session too.
-- `commit frozen` finds its pages by looking through those that can be frozen, which takes about 5 ms
-  for a million unfrozen rows.
-- Writes may stay in memory until they commit, or until a freeze or the end of the script saves every
-  page. While many are waiting, each save for another commit looks through their pages, which takes
-  about 15 ms for a million rows.
-- A commit rewrites each page that it changed, whole. So scattered updates are far quicker in one
-  transaction than in many: a million take seconds in one, and minutes in a thousand.
-- A write may go through every slot of its page, so keep `--page-rows` to a few thousand.
-- Reading a key goes through the versions that are newer than the session's snapshot or were rolled
-  back, which is at most one for each number in use.
 
 ## What's proved
 The proofs are about the *engine*, which is the database in memory, and about the order of its saves.
 **That rows survive a kill or a power cut is only tested,** and so is most of the way from a script's
 line to the engine, and back to its reply. The proofs don't rule out a panic, and say nothing of speed.
 
-A *row* below is one version of a key, in one slot of a page. A *stamp* is the number of the
-transaction that created or deleted it, and that number's *outcome* is whether it committed.
+A *row* below is one version of a key, in one slot of a page. The *catalog* is the file that has the
+settings, and says how many pages each table has.
 
 **Numbers**
 - An outcome is kept for as long as a page or an open session needs it. The numbers whose outcomes
@@ -176,7 +205,7 @@ transaction that created or deleted it, and that number's *outcome* is whether i
   its session sees under that key, but that `no row` is right is only tested. The engine refuses
   neither if the session is open and the table exists.
 
-**Ages and endings**
+**Sessions that stay open too long**
 - A session needs outcomes from the oldest number that was running when it began and hasn't been
   rolled back since, or else from the number that was next.
 - With a limit set and automatic freezing on, a writer runs out of numbers only while a protected
@@ -211,7 +240,7 @@ transaction that created or deleted it, and that number's *outcome* is whether i
 **Saving and loading**
 - A page that's new or has changed stays marked as unsaved until its mark is cleared. A save for a
   reply leaves a marked page out only if it records no new commit, or if the page is in the saved
-  catalog and has no stamp of such a commit.
+  catalog and has no stamp of such a commit. A full save leaves none out.
 - A save writes a new commit to the outcomes only after its steps for the pages and the catalog have
   succeeded, and a freeze has a full save before it and after it. Replies are printed only after a
   save has succeeded, and has recorded every commit.
@@ -219,6 +248,8 @@ transaction that created or deleted it, and that number's *outcome* is whether i
   table gets as many pages as the catalog says, and each page that's read keeps its file's slots.
 
 ## What's only tested
+Tests cover the following, and no proof does:
+
 - That a save writes each marked page to the right file, that loading reads it from there, and that
   saves reach the disk, so that no reported commit is lost or half done. Simulated kills, power cuts
   and disk errors are tried at each file operation, and test/kill.py kills the real program.
@@ -231,7 +262,8 @@ transaction that created or deleted it, and that number's *outcome* is whether i
 - How large a refreshed table grows, and what overlapping sessions, idle ones and large transactions
   cost.
 - How many versions a read goes through, and that `init` keeps what's left of a database.
-- That the backup command makes a separate copy. test/backup.sh runs it as it's written here.
+- That the first example prints what's shown, and that the backup command makes a separate copy.
+  test/first-example.sh and test/backup.sh run them as they're written here.
 - That each statement makes the right calls of the engine, what a session may do after a refusal, the
   rest of the reports, and the script's syntax.
 
@@ -239,3 +271,7 @@ transaction that created or deleted it, and that number's *outcome* is whether i
 When a database is opened, it's checked that each file's checksum is right, that every stamp fits the
 outcomes, that the ages fit the counter, and that no key has two committed rows. That can't catch every
 mix of files from different backups, and a copy that's made during a run is such a mix.
+
+## Reading the code
+Start with src/ring.stet for the numbers, src/engine.stet for freezing, and src/database.stet for the
+files. NOTES.md has the rules that must always hold, and the finer points of each statement.
