@@ -31,12 +31,12 @@ pub fn burned(count: Int) -> Text { "burned {count}" }
 
 pub const began = "began"
 
-pub fn committed(number: Stamp?) -> Text { "committed{as_number(number)}" }
+pub fn committed(number: Stamp?) -> Text { finished("committed", number) }
 
-pub fn rolled_back(number: Stamp?) -> Text { "rolled back{as_number(number)}" }
+pub fn rolled_back(number: Stamp?) -> Text { finished("rolled back", number) }
 
-fn as_number(number: Stamp?) -> Text {
-  if number is some(stamp) { " as {stamp}" } else { ", with nothing written" }
+fn finished(verb: Str, number: Stamp?) -> Text {
+  if number is some(stamp) { "{verb} as {stamp}" } else { "{verb}, with nothing written" }
 }
 
 // The reply to a write that was a transaction of its own.
